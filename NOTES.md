@@ -1,0 +1,22 @@
+# Notes
+
+## Open questions about the spec
+- **What happens when a rotation would carry the libero to the front row?** The rally has been
+  played, so it isn't refused. The libero leaves by herself, and the player she replaced returns.
+- **How freely does the libero swap?** Rule books ask for a rally between two swaps. The spec says
+  "freely", so none is asked for, and a swap never counts as a substitution.
+- **Is a substitution pair just two players?** Leagues differ, so it's a setting. With open pairs,
+  any number of players may share a place in the order. With strict pairs, a starter goes out once,
+  for one substitute, and comes back once.
+- **What about injuries?** Rule books allow an exceptional substitution that ignores the limit and
+  the order. The spec allows no exception, so the scorebook refuses it.
+
+## Rules that must always hold
+1. Each team always has six different players on court.
+2. A team rotates, by one position, exactly when it wins back the serve.
+3. A returning player enters only in her original place in the order.
+4. A libero is never in the front row.
+5. No team gets more substitutions or timeouts than the league allows.
+6. The changes shown as allowed are exactly those that would be accepted, and an entry that's
+   refused changes nothing.
+7. Each rally gives one point to its winner, and a set ends exactly when the league's rules say so.
