@@ -1,0 +1,22 @@
+// The rules that differ from one league to another. The defaults are those of US high schools.
+
+pub type Count = Int where it >= 0
+pub type Points = Int where it >= 1
+
+// A set goes to `points`, and on until one team leads by two. Reaching the cap wins by any margin.
+pub data SetLength { points: Points, cap: Points? = none } where (cap else points) >= points
+
+// The limits are for each team in each set.
+pub data League { timeouts: Count = 2 }
+
+pub fn SetLength.is_won(self, ours: Count, theirs: Count) -> Bool {
+  // A set isn't won from behind or from a tie, nor before its full length.
+  claim if result { ours > theirs and ours >= @points }
+
+  // From there a lead of two always wins, and a lead of one wins only at the cap.
+  claim if ours >= @points and ours >= theirs + 2 { result }
+  claim if ours == theirs + 1 { result == (@cap is some(cap) and ours >= cap) }
+
+  if @cap is some(cap) and ours >= cap { return ours > theirs }
+  ours >= @points and ours - theirs >= 2
+}

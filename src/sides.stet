@@ -1,0 +1,15 @@
+// The two sides of a match.
+
+pub type Side = home | away
+
+pub table Side.other(self) -> Side {
+  :home => :away
+  :away => :home
+}
+
+// One value for each side.
+pub data Both<T> { home: T, away: T }
+
+pub fn Both.of(self, side: Side) -> edit T {
+  if side == :home { @home } else { @away }
+}
