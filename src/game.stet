@@ -1,11 +1,11 @@
 // One set, from its first serve to its last point. It's called a Game because Set is a collection.
-import ./court { Court, Player, is_rotated }
+import ./court { Court, Player, Swap, is_rotated, is_swapped }
 import ./league { Count, League, SetLength }
 import ./refusal { Refusal }
 import ./sides { Both, Side }
 
 // Something that happens during a set.
-pub type Play = rally(winner: Side) | timeout(Side)
+pub type Play = rally(winner: Side) | timeout(Side) | substitution(Side, Swap)
 
 pub type Game {
   pub readonly league: League,
@@ -16,6 +16,9 @@ pub type Game {
   pub readonly timeouts_taken: Both<Count> = Both { home: 0, away: 0 },
 }
   claim every side: Side { @timeouts_taken.of(side) <= @league.timeouts }
+  claim if @league.substitutions is some(limit) {
+    every side: Side { @courts.of(side).substitutions.size <= limit }
+  }
 
   // Play never goes on past the cap.
   claim if @length.cap is some(cap) {
@@ -23,6 +26,8 @@ pub type Game {
   }
 
 pub fn Game.new(league: League, length: SetLength, courts: Both<Court>, serving: Side) -> Game {
+  require courts.home.substitutions.is_empty() and courts.away.substitutions.is_empty()
+
   Game { league, length, courts, serving }
 }
 
@@ -50,6 +55,7 @@ pub fn Game.refusal(self, play: Play) -> Refusal? {
   match play {
     :rally(_) => none
     :timeout(side) => if @timeouts_left(side) == 0 { :no_timeouts_left } else { none }
+    :substitution(side, swap) => @courts.of(side).substitution_refusal(@league, swap)
   }
 }
 
@@ -75,6 +81,8 @@ pub fn Game.record(edit self, play: Play) fails Refusal {
     after = @courts.of(side)
     if succeeds and play == :rally(side) and side != old @serving {
       is_rotated(before, after)
+    } else if succeeds and play is :substitution(team, swap) and team == side {
+      is_swapped(before, after, swap)
     } else {
       after.players() == before.players()
     }
@@ -99,5 +107,6 @@ pub fn Game.record(edit self, play: Play) fails Refusal {
       @score.of(winner) += 1
     }
     :timeout(side) => @timeouts_taken.of(side) += 1
+    :substitution(side, swap) => @courts.of(side).substitute(@league, swap)
   }
 }

@@ -6,8 +6,16 @@ pub type Points = Int where it >= 1
 // A set goes to `points`, and on until one team leads by two. Reaching the cap wins by any margin.
 pub data SetLength { points: Points, cap: Points? = none } where (cap else points) >= points
 
+// With open pairs, any number of players may share a place in the order, and come and go. With
+// strict pairs, a starter goes out once, for one substitute, and comes back once.
+pub type Pairs = open | strict
+
 // The limits are for each team in each set.
-pub data League { timeouts: Count = 2 }
+pub data League {
+  substitutions: Count? = 18,  // none for no limit
+  pairs: Pairs = :open,
+  timeouts: Count = 2,
+}
 
 pub fn SetLength.is_won(self, ours: Count, theirs: Count) -> Bool {
   // A set isn't won from behind or from a tie, nor before its full length.

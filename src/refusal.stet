@@ -1,7 +1,17 @@
 // The reasons why the scorebook turns an entry down.
 import ./court { Player }
 
-pub type Refusal = not_on_roster(Player) | listed_twice(Player) | no_set_in_play | no_timeouts_left
+pub type Refusal =
+  | not_on_roster(Player)
+  | listed_twice(Player)
+  | no_set_in_play
+  | no_timeouts_left
+  | no_substitutions_left
+  | not_on_court(Player)
+  | already_on_court(Player)
+  | wrong_place(incoming: Player, holder: Player)
+  | only_starter_returns(starter: Player, outgoing: Player)
+  | pair_is_finished(starter: Player)
 
 pub Refusal is Shown {
   fn text(self) -> Text {
@@ -10,6 +20,13 @@ pub Refusal is Shown {
       :listed_twice(player) => "{player} is listed twice"
       :no_set_in_play => "no set is being played"
       :no_timeouts_left => "the team has no timeouts left in this set"
+      :no_substitutions_left => "the team has no substitutions left in this set"
+      :not_on_court(player) => "{player} isn't on court"
+      :already_on_court(player) => "{player} is already on court"
+      :wrong_place(incoming, holder) =>
+        "{incoming} may only return to her original place in the order, which {holder} holds"
+      :only_starter_returns(starter, outgoing) => "only {starter} may come in for {outgoing}"
+      :pair_is_finished(starter) => "{starter} has been out and come back, which ends her pair"
     }
   }
 }
