@@ -17,9 +17,15 @@ pub type Position = Int where 1 <= it <= 6
 pub type Place = Int where 0 <= it <= 5
 
 // The starters are in positions 1 to 6, as they stand for the set's first serve.
-pub data Lineup { starters: [Player; 6] }
+pub data Lineup { starters: [Player; 6], liberos: Set<Player> = Set() }
 
 pub data Swap { incoming: Player, outgoing: Player }
+
+// A libero never holds a place. She stands in for its holder, who returns when she leaves.
+pub type Libero =
+  | off_court
+  | on_court(libero: Player, place: Place)
+  | rotated_off(libero: Player)  // The last rally would have taken her to the front row.
 
 pub type Court {
   pub readonly roster: Set<Player>,
@@ -28,7 +34,14 @@ pub type Court {
   pub readonly rotation: Place = 0,         // the place that's at position 1
   pub readonly places: Map<Player, Place>,  // the place of everyone who has played in this set
   pub readonly substitutions: List<Swap> = [],
+  pub readonly libero: Libero = :off_court,
+  pub readonly libero_serving_place: Place? = none,  // set by a libero's first serve
 }
+  claim every libero in @lineup.liberos { @roster.has(libero) and not @places.has(libero) }
+  claim every place: Place { @roster.has(@holders[place]) }
+  claim if @libero is :on_court(libero, place) {
+    @lineup.liberos.has(libero) and not is_front_row(@position_of_place(place))
+  }
   claim every place: Place { @places.get(@holders[place]) == place }
   claim every place: Place { @places.get(@lineup.starters[place]) == place }
 
@@ -43,10 +56,21 @@ pub type Court {
   }
   claim every position: Position { @roster.has(@player_at(position)) }
 
+  // A libero is never at the net.
+  claim every position in 2..=4 { not @lineup.liberos.has(@player_at(position)) }
+
+fn is_front_row(position: Position) -> Bool { position is 2..=4 }
+
 pub fn Court.new(roster: Set<Player>, lineup: Lineup) -> Court {
-  claim succeeds == every a in 0..6 {
+  spec has_six_starters = every a in 0..6 {
     roster.has(lineup.starters[a]) and every b in 0..a { lineup.starters[a] != lineup.starters[b] }
   }
+
+  spec has_spare_liberos = every libero in lineup.liberos {
+    roster.has(libero) and not lineup.starters.has(libero)
+  }
+
+  claim succeeds == (has_six_starters and has_spare_liberos)
 
   claim if succeeds {
     every position: Position { result.player_at(position) == lineup.starters[position - 1] }
@@ -59,28 +83,72 @@ pub fn Court.new(roster: Set<Player>, lineup: Lineup) -> Court {
     places[player] = place
   }
 
+  for libero in lineup.liberos {
+    if not roster.has(libero) { fail Refusal.not_on_roster(libero) }
+    if places.has(libero) { fail Refusal.listed_twice(libero) }
+  }
+
   Court { roster, lineup, holders: lineup.starters, places }
+}
+
+// Whether the team still stands as its lineup says.
+pub fn Court.is_unchanged(self) -> Bool {
+  @rotation == 0 and @substitutions.is_empty() and @libero is :off_court
 }
 
 pub fn Court.place_at(self, position: Position) -> Place { (@rotation + position - 1) % 6 }
 
-pub fn Court.player_at(self, position: Position) -> Player { @holders[@place_at(position)] }
+fn Court.position_of_place(self, place: Place) -> Position { (place - @rotation + 6) % 6 + 1 }
+
+// Who would be at this position if there were no libero.
+pub fn Court.holder_at(self, position: Position) -> Player { @holders[@place_at(position)] }
+
+pub fn Court.has_libero_at(self, position: Position) -> Bool {
+  @libero is :on_court(_, place) and place == @place_at(position)
+}
+
+pub fn Court.player_at(self, position: Position) -> Player {
+  if @libero is :on_court(libero, place) and place == @place_at(position) { return libero }
+  @holder_at(position)
+}
+
+// Where this player stands, or none if she isn't on court.
+pub fn Court.position_of(self, player: Player) -> Position? {
+  claim every position: Position { (result == position) == (@player_at(position) == player) }
+
+  (try @players().find(player)) + 1
+}
 
 // The six players on court, from position 1 to position 6.
 pub fn Court.players(self) -> [Player; 6] {
   [@player_at(1), @player_at(2), @player_at(3), @player_at(4), @player_at(5), @player_at(6)]
 }
 
-// Everyone has moved one position clockwise: from 2 to 1, from 1 to 6, and so on.
+// Everyone has moved one position clockwise: from 2 to 1, from 1 to 6, and so on. But a libero
+// who was at 5 has left, and the player she replaced is at 4.
 pub spec fn is_rotated(before: Court, after: Court) -> Bool {
   after.player_at(6) == before.player_at(1)
-    and every position in 1..6 { after.player_at(position) == before.player_at(position + 1) }
+    and after.player_at(4) == before.holder_at(5)
+    and every position in 1..6 {
+      position == 4 or after.player_at(position) == before.player_at(position + 1)
+    }
 }
 
-pub fn Court.rotate(edit self) {
+fn Court.rotate(edit self) {
   claim is_rotated(old self, self)
 
+  if @libero is :on_court(libero, place) and place == @place_at(5) {
+    @libero = :rotated_off(libero)
+  }
+
   @rotation = (@rotation + 1) % 6
+}
+
+// Follows the team through one rally.
+pub fn Court.play_rally(edit self, served: Bool, won: Bool) {
+  if @libero is :rotated_off(_) { @libero = :off_court }
+  if served and @has_libero_at(1) { @libero_serving_place = @place_at(1) }
+  if won and not served { @rotate() }
 }
 
 // The place that this player holds now, or none if she's on the bench.
@@ -98,6 +166,11 @@ pub fn Court.substitutions_left(self, league: League) -> Int? {
 pub fn Court.substitution_refusal(self, league: League, swap: Swap) -> Refusal? {
   Swap { incoming, outgoing } = swap
   if not @roster.has(incoming) { return :not_on_roster(incoming) }
+  for player in [incoming, outgoing] {
+    if @lineup.liberos.has(player) { return :libero_in_substitution(player) }
+    if @replaced_by_libero() == player { return :replaced_by_libero(player) }
+  }
+
   if @place_held_by(incoming) is not none { return :already_on_court(incoming) }
   place = @place_held_by(outgoing) else return :not_on_court(outgoing)
   if @places.get(incoming) is some(original) and original != place {
@@ -139,4 +212,56 @@ pub fn Court.substitute(edit self, league: League, swap: Swap) fails Refusal {
   @holders[place] = swap.incoming
   @places[swap.incoming] = place
   @substitutions.push(swap)
+}
+
+// The player who is waiting on the bench while a libero stands in for her.
+pub fn Court.replaced_by_libero(self) -> Player? {
+  if @libero is :on_court(_, place) { @holders[place] } else { none }
+}
+
+// Why this libero can't come in for this player, or none if she can.
+pub fn Court.libero_refusal(self, league: League, swap: Swap, is_serving: Bool) -> Refusal? {
+  Swap { incoming, outgoing } = swap
+  if not @lineup.liberos.has(incoming) { return :not_a_libero(incoming) }
+  position = @position_of(outgoing) else return :not_on_court(outgoing)
+  if incoming == outgoing { return :already_on_court(incoming) }
+  if is_front_row(position) { return :libero_in_front_row(outgoing) }
+  if is_serving and position == 1 { @libero_serve_refusal(league) } else { none }
+}
+
+// Why a libero can't serve in this rotation, or none if she can.
+pub fn Court.libero_serve_refusal(self, league: League) -> Refusal? {
+  if not league.libero_may_serve { return :libero_may_not_serve }
+  place = try @libero_serving_place
+  if place == @place_at(1) { none } else { :libero_serves_elsewhere(@holders[place]) }
+}
+
+// The libero stands where the outgoing player stood, and every other position has its holder.
+pub spec fn has_libero_swapped(before: Court, after: Court, swap: Swap) -> Bool {
+  every position: Position {
+    is_replaced = before.player_at(position) == swap.outgoing
+    after.player_at(position)
+      == if is_replaced { swap.incoming } else { before.holder_at(position) }
+  }
+}
+
+// If a libero is already in for someone else, that player returns at the same time.
+pub fn Court.bring_libero_in(edit self, league: League, swap: Swap, is_serving: Bool)
+    fails Refusal {
+  claim fails == ((old self).libero_refusal(league, swap, is_serving) is not none)
+  claim if fails { identical(self, old self) } else { has_libero_swapped(old self, self, swap) }
+
+  if @libero_refusal(league, swap, is_serving) is some(reason) { fail reason }
+  position = @position_of(swap.outgoing) else panic("the outgoing player is on court")
+  @libero = :on_court(swap.incoming, @place_at(position))
+}
+
+// A scorer who sees the libero rotate off may well write that down, so it's accepted too.
+pub fn Court.libero_out_refusal(self) -> Refusal? {
+  if @libero is :off_court { :no_libero_on_court } else { none }
+}
+
+pub fn Court.take_libero_out(edit self) fails Refusal {
+  if @libero_out_refusal() is some(reason) { fail reason }
+  @libero = :off_court
 }

@@ -61,3 +61,10 @@ test "the nineteenth substitution is refused, unless the league has no limit" {
   expect court.sub(7, 3) fails :no_substitutions_left
   court.sub(7, 3, League { substitutions: none })
 }
+
+test "a libero has to be on the roster, and can't also start" {
+  roster = Set.of<Player>([1, 2, 3, 4, 5, 6])
+  starters: [Player; 6] = [1, 2, 3, 4, 5, 6]
+  expect Court.new(roster, Lineup { starters, liberos: Set.of([7]) }) fails :not_on_roster(7)
+  expect Court.new(roster, Lineup { starters, liberos: Set.of([3]) }) fails :listed_twice(3)
+}

@@ -1,11 +1,16 @@
 // One set, from its first serve to its last point. It's called a Game because Set is a collection.
-import ./court { Court, Player, Swap, is_rotated, is_swapped }
+import ./court { Court, Player, Position, Swap, has_libero_swapped, is_rotated, is_swapped }
 import ./league { Count, League, SetLength }
 import ./refusal { Refusal }
 import ./sides { Both, Side }
 
 // Something that happens during a set.
-pub type Play = rally(winner: Side) | timeout(Side) | substitution(Side, Swap)
+pub type Play =
+  | rally(winner: Side)
+  | timeout(Side)
+  | substitution(Side, Swap)
+  | libero_in(Side, Swap)
+  | libero_out(Side)
 
 pub type Game {
   pub readonly league: League,
@@ -20,13 +25,22 @@ pub type Game {
     every side: Side { @courts.of(side).substitutions.size <= limit }
   }
 
+  // A libero is the server only if the league lets her be, and only ever in one place.
+  claim {
+    court = @courts.of(@serving)
+    if court.lineup.liberos.has(court.player_at(1)) {
+      @league.libero_may_serve
+        and (court.libero_serving_place else court.rotation) == court.rotation
+    }
+  }
+
   // Play never goes on past the cap.
   claim if @length.cap is some(cap) {
     @score.home <= cap and @score.away <= cap and min(@score.home, @score.away) < cap
   }
 
 pub fn Game.new(league: League, length: SetLength, courts: Both<Court>, serving: Side) -> Game {
-  require courts.home.substitutions.is_empty() and courts.away.substitutions.is_empty()
+  require courts.home.is_unchanged() and courts.away.is_unchanged()
 
   Game { league, length, courts, serving }
 }
@@ -56,6 +70,8 @@ pub fn Game.refusal(self, play: Play) -> Refusal? {
     :rally(_) => none
     :timeout(side) => if @timeouts_left(side) == 0 { :no_timeouts_left } else { none }
     :substitution(side, swap) => @courts.of(side).substitution_refusal(@league, swap)
+    :libero_in(side, swap) => @courts.of(side).libero_refusal(@league, swap, side == @serving)
+    :libero_out(side) => @courts.of(side).libero_out_refusal()
   }
 }
 
@@ -75,7 +91,8 @@ pub fn Game.record(edit self, play: Play) fails Refusal {
 
   claim @serving == if succeeds and play is :rally(winner) { winner } else { old @serving }
 
-  // A team rotates exactly when it wins back the serve.
+  // A team rotates exactly when it wins back the serve. Otherwise only a player change moves
+  // anyone.
   claim every side: Side {
     before = (old @courts).of(side)
     after = @courts.of(side)
@@ -83,6 +100,10 @@ pub fn Game.record(edit self, play: Play) fails Refusal {
       is_rotated(before, after)
     } else if succeeds and play is :substitution(team, swap) and team == side {
       is_swapped(before, after, swap)
+    } else if succeeds and play is :libero_in(team, swap) and team == side {
+      has_libero_swapped(before, after, swap)
+    } else if succeeds and play == :libero_out(side) {
+      every position: Position { after.player_at(position) == before.holder_at(position) }
     } else {
       after.players() == before.players()
     }
@@ -102,11 +123,14 @@ pub fn Game.record(edit self, play: Play) fails Refusal {
   if @refusal(play) is some(reason) { fail reason }
   match play {
     :rally(winner) => {
-      if winner != @serving { @courts.of(winner).rotate() }
+      @courts.home.play_rally(served: @serving == :home, won: winner == :home)
+      @courts.away.play_rally(served: @serving == :away, won: winner == :away)
       @serving = winner
       @score.of(winner) += 1
     }
     :timeout(side) => @timeouts_taken.of(side) += 1
     :substitution(side, swap) => @courts.of(side).substitute(@league, swap)
+    :libero_in(side, swap) => @courts.of(side).bring_libero_in(@league, swap, side == @serving)
+    :libero_out(side) => @courts.of(side).take_libero_out()
   }
 }

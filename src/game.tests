@@ -1,8 +1,10 @@
 import ./court { Lineup }
 
-// Home starts 1 to 6 and serves first. Away starts 11 to 16.
+// Home starts 1 to 6 and serves first. Away starts 11 to 16. Home has 7 on the bench, and the
+// liberos 8 and 9.
 fn game_of(league: League = League {}, length: SetLength = SetLength { points: 25 }) -> Game {
-  home = Court.new(Set.of([1, 2, 3, 4, 5, 6]), Lineup { starters: [1, 2, 3, 4, 5, 6] })
+  lineup = Lineup { starters: [1, 2, 3, 4, 5, 6], liberos: Set.of([8, 9]) }
+  home = Court.new(Set.of([1, 2, 3, 4, 5, 6, 7, 8, 9]), lineup)
   away = Court.new(Set.of([11, 12, 13, 14, 15, 16]), Lineup { starters: [11, 12, 13, 14, 15, 16] })
   Game.new(league, length, Both { home, away }, :home)
 }
@@ -49,4 +51,79 @@ test "each team has its own timeouts" {
   game.record(:timeout(:home))
   expect game.record(:timeout(:home)) fails :no_timeouts_left
   expect game.timeouts_left(:home) == 0 and game.timeouts_left(:away) == 1
+}
+
+fn Game.libero(edit self, incoming: Player, outgoing: Player) {
+  @record(:libero_in(:home, Swap { incoming, outgoing }))
+}
+
+fn Game.sub(edit self, incoming: Player, outgoing: Player) {
+  @record(:substitution(:home, Swap { incoming, outgoing }))
+}
+
+test "a libero is refused in the front row" {
+  var game = game_of()
+  outgoing: Player = each(2, 3, 4)
+  expect game.libero(9, outgoing) fails :libero_in_front_row(_)
+}
+
+test "a libero leaves when she would rotate to the front row" {
+  var game = game_of()
+  game.libero(9, 6)
+  game.rallies("ah")
+  expect game.courts.home.players() == [2, 3, 4, 5, 9, 1]
+  game.rallies("ah")
+  expect game.courts.home.players() == [3, 4, 5, 6, 1, 2]
+
+  // The scorer may write that down too, but only once.
+  game.record(:libero_out(:home))
+  expect game.courts.home.players() == [3, 4, 5, 6, 1, 2]
+  expect game.record(:libero_out(:home)) fails :no_libero_on_court
+}
+
+test "liberos swap without using a substitution, and only one is on court" {
+  var game = game_of(League { substitutions: 0 })
+  game.libero(9, 6)
+  game.libero(9, 5)
+  expect game.courts.home.players() == [1, 2, 3, 4, 9, 6]
+  game.libero(8, 9)
+  expect game.courts.home.players() == [1, 2, 3, 4, 8, 6]
+  game.libero(9, 6)
+  expect game.courts.home.players() == [1, 2, 3, 4, 5, 9]
+  expect game.libero(9, 9) fails :already_on_court(9)
+  expect game.libero(8, 6) fails :not_on_court(6)
+  expect game.libero(7, 5) fails :not_a_libero(7)
+  game.record(:libero_out(:home))
+  expect game.courts.home.players() == [1, 2, 3, 4, 5, 6]
+}
+
+test "neither a libero nor the player she replaced is in a substitution" {
+  var game = game_of()
+  game.libero(9, 6)
+  expect game.sub(8, 3) fails :libero_in_substitution(8)
+  expect game.sub(7, 9) fails :libero_in_substitution(9)
+  expect game.sub(7, 6) fails :replaced_by_libero(6)
+  expect game.sub(6, 3) fails :replaced_by_libero(6)
+}
+
+test "a libero who may not serve can take position 1 once the serve is lost" {
+  var game = game_of(League { libero_may_serve: false })
+  expect game.libero(9, 1) fails :libero_may_not_serve
+  game.rallies("a")
+  game.libero(9, 1)
+  game.rallies("h")
+  expect game.courts.home.players() == [2, 3, 4, 5, 6, 9]
+}
+
+test "a libero's first serve fixes the one place where she serves" {
+  var game = game_of()
+  game.libero(9, 1)
+  game.record(:libero_out(:home))  // She hasn't served, so nothing is fixed yet.
+  game.rallies("ah")
+  game.libero(9, 2)
+  game.rallies("ah")
+  expect game.libero(each(8, 9), 3) fails :libero_serves_elsewhere(2)
+  game.rallies("ah".repeat(5))
+  game.libero(9, 2)
+  expect game.next_server(:home) == 9
 }

@@ -15,6 +15,7 @@ pub data League {
   substitutions: Count? = 18,  // none for no limit
   pairs: Pairs = :open,
   timeouts: Count = 2,
+  libero_may_serve: Bool = true,  // if so, from just one place in the order
 }
 
 pub fn SetLength.is_won(self, ours: Count, theirs: Count) -> Bool {

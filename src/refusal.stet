@@ -12,6 +12,13 @@ pub type Refusal =
   | wrong_place(incoming: Player, holder: Player)
   | only_starter_returns(starter: Player, outgoing: Player)
   | pair_is_finished(starter: Player)
+  | libero_in_substitution(Player)
+  | replaced_by_libero(Player)
+  | not_a_libero(Player)
+  | libero_in_front_row(outgoing: Player)
+  | libero_may_not_serve
+  | libero_serves_elsewhere(holder: Player)
+  | no_libero_on_court
 
 pub Refusal is Shown {
   fn text(self) -> Text {
@@ -27,6 +34,14 @@ pub Refusal is Shown {
         "{incoming} may only return to her original place in the order, which {holder} holds"
       :only_starter_returns(starter, outgoing) => "only {starter} may come in for {outgoing}"
       :pair_is_finished(starter) => "{starter} has been out and come back, which ends her pair"
+      :libero_in_substitution(player) => "{player} is a libero, and can't be in a substitution"
+      :replaced_by_libero(player) => "the libero is in for {player}, and has to go out first"
+      :not_a_libero(player) => "{player} isn't a libero in this set"
+      :libero_in_front_row(outgoing) => "{outgoing} is in the front row, where a libero can't play"
+      :libero_may_not_serve => "a libero may not serve in this league"
+      :libero_serves_elsewhere(holder) =>
+        "in this set a libero may only serve in the place that {holder} holds"
+      :no_libero_on_court => "the team has no libero on court"
     }
   }
 }
