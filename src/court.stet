@@ -151,6 +151,16 @@ pub fn Court.play_rally(edit self, served: Bool, won: Bool) {
   if won and not served { @rotate() }
 }
 
+// Everyone on the roster for everyone on court, whether or not the rules allow it.
+pub fn Court.conceivable_swaps(self) -> List<Swap> {
+  claim every swap: Swap {
+    result.has(swap) == (@roster.has(swap.incoming) and @players().has(swap.outgoing))
+  }
+
+  on_court = @players()
+  @roster.keys().flat_map(incoming => on_court.map(outgoing => Swap { incoming, outgoing }))
+}
+
 // The place that this player holds now, or none if she's on the bench.
 pub fn Court.place_held_by(self, player: Player) -> Place? {
   place = try @places.get(player)
@@ -164,6 +174,22 @@ pub fn Court.substitutions_left(self, league: League) -> Int? {
 
 // Why this substitution isn't allowed, or none if it is.
 pub fn Court.substitution_refusal(self, league: League, swap: Swap) -> Refusal? {
+  // With open pairs, these are all the conditions. Strict pairs only add to them.
+  spec is_from_bench = @roster.has(swap.incoming)
+    and not @lineup.liberos.has(swap.incoming)
+    and not @holders.has(swap.incoming)
+  spec takes_own_place = any position: Position {
+    @player_at(position) == swap.outgoing
+      and not @has_libero_at(position)
+      and (@places.get(swap.incoming) else @place_at(position)) == @place_at(position)
+  }
+
+  spec is_within_limit = if league.substitutions is some(limit) { @substitutions.size < limit }
+  spec is_legal = is_from_bench and takes_own_place and is_within_limit
+
+  claim if result is none { is_legal }
+  claim if is_legal and league.pairs == :open { result is none }
+
   Swap { incoming, outgoing } = swap
   if not @roster.has(incoming) { return :not_on_roster(incoming) }
   for player in [incoming, outgoing] {

@@ -75,6 +75,24 @@ pub fn Game.refusal(self, play: Play) -> Refusal? {
   }
 }
 
+// Who may come in for whom now, by a substitution.
+pub fn Game.allowed_substitutions(self, side: Side) -> List<Swap> {
+  claim every swap: Swap {
+    result.has(swap) == (@refusal(:substitution(side, swap)) is none)
+  }
+
+  @courts.of(side).conceivable_swaps().filter(swap => @refusal(:substitution(side, swap)) is none)
+}
+
+// Which libero may come in for whom now.
+pub fn Game.allowed_libero_swaps(self, side: Side) -> List<Swap> {
+  claim every swap: Swap {
+    result.has(swap) == (@refusal(:libero_in(side, swap)) is none)
+  }
+
+  @courts.of(side).conceivable_swaps().filter(swap => @refusal(:libero_in(side, swap)) is none)
+}
+
 // This is the only way to change a Game.
 pub fn Game.record(edit self, play: Play) fails Refusal {
   claim fails == ((old self).refusal(play) is not none)

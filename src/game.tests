@@ -127,3 +127,24 @@ test "a libero's first serve fixes the one place where she serves" {
   game.libero(9, 2)
   expect game.next_server(:home) == 9
 }
+
+fn pairs(swaps: [Swap]) -> Text {
+  swaps.map(swap => "{swap.incoming}>{swap.outgoing}").join(" ")
+}
+
+test "the allowed changes follow the play" {
+  var game = game_of(League { substitutions: 2, libero_may_serve: false })
+  expect pairs(game.allowed_substitutions(:home)) == "7>1 7>2 7>3 7>4 7>5 7>6"
+  expect pairs(game.allowed_libero_swaps(:home)) == "8>5 8>6 9>5 9>6"
+  expect game.allowed_substitutions(:away).is_empty()
+
+  game.sub(7, 5)
+  expect pairs(game.allowed_substitutions(:home)) == "5>7"
+  game.libero(9, 7)
+  expect game.allowed_substitutions(:home).is_empty()
+  expect pairs(game.allowed_libero_swaps(:home)) == "8>9 8>6 9>6"
+
+  game.record(:libero_out(:home))
+  game.sub(5, 7)
+  expect game.allowed_substitutions(:home).is_empty()
+}
