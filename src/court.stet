@@ -56,6 +56,12 @@ pub type Court {
   }
   claim every position: Position { @roster.has(@player_at(position)) }
 
+  // Everyone on court but the libero stands in her own place.
+  claim every position: Position {
+    player = @player_at(position)
+    @lineup.liberos.has(player) or @places.get(player) == @place_at(position)
+  }
+
   // A libero is never at the net.
   claim every position in 2..=4 { not @lineup.liberos.has(@player_at(position)) }
 

@@ -93,49 +93,69 @@ pub fn Game.allowed_libero_swaps(self, side: Side) -> List<Swap> {
   @courts.of(side).conceivable_swaps().filter(swap => @refusal(:libero_in(side, swap)) is none)
 }
 
+// What a play does to a set.
+pub spec fn follows(before: Game, after: Game, play: Play) -> Bool {
+  after.league == before.league
+    and after.length == before.length
+    and after.serving == (if play is :rally(winner) { winner } else { before.serving })
+    and every side: Side {
+      is_counted(before, after, play, side)
+        and has_moved(before.courts.of(side), after.courts.of(side), play, side, before.serving)
+        and remembers(before.courts.of(side), after.courts.of(side), play, side == before.serving)
+    }
+}
+
+// Each point, timeout and substitution is counted once, for the right team.
+spec fn is_counted(before: Game, after: Game, play: Play, side: Side) -> Bool {
+  points = if play == :rally(side) { 1 } else { 0 }
+  timeouts = if play == :timeout(side) { 1 } else { 0 }
+  substitutions = if play is :substitution(team, _) and team == side { 1 } else { 0 }
+
+  after.score.of(side) == before.score.of(side) + points
+    and after.timeouts_taken.of(side) == before.timeouts_taken.of(side) + timeouts
+    and after.courts.of(side).substitutions.size
+      == before.courts.of(side).substitutions.size + substitutions
+}
+
+// A team rotates exactly when it wins back the serve. Otherwise only its own changes move anyone.
+spec fn has_moved(before: Court, after: Court, play: Play, side: Side, had_serve: Side) -> Bool {
+  rotates = play == :rally(side) and side != had_serve
+  after.rotation == (if rotates { (before.rotation + 1) % 6 } else { before.rotation })
+    and match play {
+      :rally(_) if rotates => is_rotated(before, after)
+      :substitution(team, swap) if team == side => is_swapped(before, after, swap)
+      :libero_in(team, swap) if team == side => has_libero_swapped(before, after, swap)
+      :libero_out(team) if team == side => every position: Position {
+        after.player_at(position) == before.holder_at(position)
+      }
+      else => after.players() == before.players()
+    }
+}
+
+// The team's liberos, each player's place and the place where a libero has served all last the set.
+spec fn remembers(before: Court, after: Court, play: Play, had_serve: Bool) -> Bool {
+  libero_served = play is :rally(_) and had_serve and before.lineup.liberos.has(before.player_at(1))
+
+  identical(after.lineup, before.lineup)
+    and (every player, place in before.places { after.places.get(player) == place })
+    and if libero_served {
+      after.libero_serving_place == before.rotation
+    } else {
+      after.libero_serving_place == before.libero_serving_place
+    }
+}
+
 // This is the only way to change a Game.
 pub fn Game.record(edit self, play: Play) fails Refusal {
   claim fails == ((old self).refusal(play) is not none)
   claim if fails { identical(self, old self) }
   claim if (old self).winner() is not none { fails }
   claim if (old self).winner() is none and play is :rally(_) { succeeds }
-  claim @league == old @league and @length == old @length
-
-  // Only a rally moves the score or the serve, and both go to its winner.
-  claim every side: Side {
-    won = succeeds and play == :rally(side)
-    @score.of(side) == (old @score).of(side) + if won { 1 } else { 0 }
-  }
-
-  claim @serving == if succeeds and play is :rally(winner) { winner } else { old @serving }
-
-  // A team rotates exactly when it wins back the serve. Otherwise only a player change moves
-  // anyone.
-  claim every side: Side {
-    before = (old @courts).of(side)
-    after = @courts.of(side)
-    if succeeds and play == :rally(side) and side != old @serving {
-      is_rotated(before, after)
-    } else if succeeds and play is :substitution(team, swap) and team == side {
-      is_swapped(before, after, swap)
-    } else if succeeds and play is :libero_in(team, swap) and team == side {
-      has_libero_swapped(before, after, swap)
-    } else if succeeds and play == :libero_out(side) {
-      every position: Position { after.player_at(position) == before.holder_at(position) }
-    } else {
-      after.players() == before.players()
-    }
-  }
+  claim if succeeds { follows(old self, self, play) }
 
   // After a rally, the server is the one whom `next_server` named.
   claim if succeeds and play is :rally(winner) {
     @courts.of(winner).player_at(1) == (old self).next_server(winner)
-  }
-
-  // Every timeout is counted against the team that took it.
-  claim every side: Side {
-    took = succeeds and play == :timeout(side)
-    @timeouts_taken.of(side) == (old @timeouts_taken).of(side) + if took { 1 } else { 0 }
   }
 
   if @refusal(play) is some(reason) { fail reason }

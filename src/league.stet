@@ -10,9 +10,16 @@ pub data SetLength { points: Points, cap: Points? = none } where (cap else point
 // strict pairs, a starter goes out once, for one substitute, and comes back once.
 pub type Pairs = open | strict
 
+// One for each set that a match could need.
+pub type SetLengths = List<SetLength> where not it.is_empty()
+
+const best_of_five: SetLengths = [25, 25, 25, 25, 15].map(points => SetLength { points })
+
 // The limits are for each team in each set.
 pub data League {
-  substitutions: Count? = 18,  // none for no limit
+  sets: SetLengths = best_of_five,
+  plays_all_sets: Bool = false,  // even once a team has won most of them
+  substitutions: Count? = 18,    // none for no limit
   pairs: Pairs = :open,
   timeouts: Count = 2,
   libero_may_serve: Bool = true,  // if so, from just one place in the order

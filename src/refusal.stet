@@ -5,6 +5,9 @@ pub type Refusal =
   | not_on_roster(Player)
   | listed_twice(Player)
   | no_set_in_play
+  | set_in_play
+  | lineup_missing
+  | match_is_over
   | no_timeouts_left
   | no_substitutions_left
   | not_on_court(Player)
@@ -25,7 +28,10 @@ pub Refusal is Shown {
     match self {
       :not_on_roster(player) => "{player} isn't on the team's roster"
       :listed_twice(player) => "{player} is listed twice"
-      :no_set_in_play => "no set is being played"
+      :no_set_in_play => "no set is being played: each starts with both lineups and the first serve"
+      :set_in_play => "the set is still being played"
+      :lineup_missing => "both teams need a lineup for this set before its first serve"
+      :match_is_over => "the match is over"
       :no_timeouts_left => "the team has no timeouts left in this set"
       :no_substitutions_left => "the team has no substitutions left in this set"
       :not_on_court(player) => "{player} isn't on court"
