@@ -1,0 +1,81 @@
+import ./court { Swap }
+import ./league { Points, SetLength }
+
+fn book_of(lengths: [Points], plays_all_sets: Bool = false) -> Scorebook {
+  sets = lengths.map(points => SetLength { points })
+  roster = Set.of<Player>([1, 2, 3, 4, 5, 6, 7])
+  teams = Both { home: Team { name: "Hawks", roster }, away: Team { name: "Owls", roster } }
+  Scorebook.new(League { sets, plays_all_sets, substitutions: 1, timeouts: 1 }, teams)
+}
+
+fn plain_lineup(side: Side) -> Entry { :lineup(side, Lineup { starters: [1, 2, 3, 4, 5, 6] }) }
+
+fn Scorebook.start(edit self) {
+  for side in Side.all { @record(plain_lineup(side)) }
+  @record(:first_serve(:home))
+}
+
+fn Scorebook.finish_set(edit self, winner: Side) {
+  while @set_in_play() is not none { @record(:play(:rally(winner))) }
+}
+
+fn Scorebook.play_sets(edit self, winners: [Side]) {
+  for winner in winners {
+    @start()
+    @finish_set(winner)
+  }
+}
+
+test "each set has its own length, and the last decides the match" {
+  var book = book_of([25, 21, 15])
+  book.play_sets([:home, :away])
+  expect book.outcome() is none
+  book.play_sets([:away])
+  expect book.finished_sets.map(score => (score.home, score.away)) == [(25, 0), (0, 21), (0, 15)]
+  expect book.outcome() == :won(:away)
+}
+
+test "a match ends once a team has won most of its sets" {
+  var book = book_of([25, 25, 15])
+  book.play_sets([:home, :home])
+  expect book.outcome() == :won(:home)
+  expect book.record(plain_lineup(:home)) fails :match_is_over
+}
+
+test "a league may play all its sets" {
+  var book = book_of([25, 25, 15], plays_all_sets: true)
+  book.play_sets([:home, :home])
+  expect book.outcome() is none
+  book.play_sets([:away])
+  expect book.outcome() == :won(:home)
+}
+
+test "an even number of sets can be drawn" {
+  var book = book_of([25, 25])
+  book.play_sets([:home, :away])
+  expect book.outcome() == :drawn
+}
+
+test "every set needs both lineups, and then a first serve" {
+  var book = book_of([25, 25, 15])
+  if each(false, true) { book.play_sets([:home]) }
+  book.record(plain_lineup(:home))
+  expect book.record(:first_serve(:home)) fails :lineup_missing
+  book.record(plain_lineup(:away))
+  expect book.record(:play(:rally(:home))) fails :no_set_in_play
+  book.record(:first_serve(:away))
+  expect book.set_in_play()?.serving == :away
+  expect book.record(each(plain_lineup(:home), Entry.first_serve(:home))) fails :set_in_play
+}
+
+test "a new set gives back the substitutions, the timeouts and the choice of place" {
+  var book = book_of([25, 25, 15])
+  for outgoing in 1..=2 {
+    book.start()
+    book.record(:play(:substitution(:home, Swap { incoming: 7, outgoing })))
+    book.record(:play(:timeout(:home)))
+    book.finish_set(if outgoing == 1 { :home } else { :away })
+  }
+
+  expect book.sets_won(:home) == 1 and book.sets_won(:away) == 1
+}
