@@ -1,0 +1,104 @@
+const teams = "team Hawks 1 2 3 4 5 6 7 8 9\nteam Owls 0 11 12 13 14 15\n"
+const lineups = "lineup Hawks 1 2 3 4 5 6 libero 8 9\nlineup Owls 0 11 12 13 14 15\n"
+const started = teams + lineups + "serve Owls\n"
+
+fn reader_of(text: Str) -> Reader {
+  var reader = Reader.new()
+  for line in text.lines() { reader.read_line(line) }
+  reader
+}
+
+fn book_of(text: Str) -> Scorebook { reader_of(text).book else panic("both teams are listed") }
+
+// The message for a line that fails after this text. The line must change nothing.
+fn complaint(text: Str, line: Str) -> Text {
+  var reader = reader_of(text)
+  reader.read_line(line) catch e {
+    expect reader == reader_of(text)
+    return "{e}"
+  }
+
+  "accepted"
+}
+
+test "settings make the league" {
+  settings = """
+    sets 21/23 15
+    play-all-sets yes
+    substitutions unlimited
+    pairs strict
+    timeouts 0
+    libero-serves no
+
+    """
+  expect book_of(settings + teams).league == League {
+    sets: [SetLength { points: 21, cap: 23 }, SetLength { points: 15 }],
+    plays_all_sets: true,
+    substitutions: none,
+    pairs: :strict,
+    timeouts: 0,
+    libero_may_serve: false,
+  }
+
+  expect book_of("substitutions 6\n" + teams).league == League { substitutions: 6 }
+}
+
+test "entries are replayed, whatever their case, spacing and comments" {
+  book = book_of(
+    started + """
+      #A comment
+      Rally HAWKS   # Another one
+
+      sub\thawks 7 FOR 3
+      libero Hawks 8 for 6
+      libero Hawks Out
+      libero Hawks 9 for 1
+      timeout Owls
+      """
+  )
+  game = book.set_in_play() else panic("a set has started")
+  expect game.courts.home.players() == [2, 7, 4, 5, 6, 9]
+  expect game.score == Both { home: 1, away: 0 }
+  expect game.timeouts_taken == Both { home: 0, away: 1 }
+}
+
+test "mistakes in the settings" {
+  length = each("0", "25/24", "25/", "/25", "25/27/29", "-5", "x")
+  expect complaint("", "sets 25 {length}").starts_with("\"{length}\" isn't a set length")
+  expect complaint("", "sets") == `expected a line like "sets 25 25 15"`
+  expect complaint("", "pairs loose") == `expected a line like "pairs strict"`
+  expect complaint("", "timeouts 1 2") == `expected a line like "timeouts 2"`
+  expect complaint("", "libero-serves maybe") == `expected a line like "libero-serves no"`
+  expect complaint("", "substitutions -1") == `expected a whole number, but found "-1"`
+  expect complaint("timeouts 1", "timeouts 1") == `"timeouts" is already set`
+  expect complaint("team A 1", "timeouts 1")
+    == "the league's settings have to come before the teams"
+}
+
+test "mistakes in the teams" {
+  expect complaint("", "team Hawks") == `expected a line like "team Hawks 1 2 3 4 5 6 7 9"`
+  expect complaint("", "team Hawks 1 2 1") == "1 is listed twice"
+  expect complaint("", "team Hawks 1 #7") == `expected a whole number, but found "#7"`
+  expect complaint("", "team Hawks 9223372036854775808").starts_with("expected a whole number")
+  expect complaint("team Águilas 1", "team ÁGUILAS 2") == "there's already a team called ÁGUILAS"
+  expect complaint(teams, "team Crows 1") == "a match has only two teams"
+  expect complaint("team Hawks 1", "rally Hawks").starts_with("both teams have to be listed first")
+}
+
+test "mistakes in the entries" {
+  expect complaint(started, "point Hawks") == `a line can't begin with "point"`
+  expect complaint(started, "rally Crows") == "there's no team called Crows"
+  expect complaint(started, "rally") == `expected a line like "rally Hawks"`
+  expect complaint(started, "rally Hawks Hawks") == `expected a line like "rally Hawks"`
+  expect complaint(started, "sub Hawks 7 3") == `expected a line like "sub Hawks 7 for 3"`
+  expect complaint(started, "libero Hawks 9")
+    == `expected a line like "libero Hawks 9 for 5" or "libero Hawks out"`
+  expect complaint(started, "libero Hawks 9 for 3")
+    == "3 is in the front row, where a libero can't play"
+}
+
+test "a lineup has exactly six starters" {
+  players = each("1 2 3 4 5", "1 2 3 4 5 6 7", "1 2 3 4 5 libero 9", "1 2 3 4 5 6 libero")
+  expect complaint(teams, "lineup Hawks {players}")
+    == `expected a line like "lineup Hawks 1 2 3 4 5 6 libero 9"`
+}
