@@ -1,0 +1,130 @@
+// Shows the state of a match as text.
+import printf
+import ./court { Court, Player, Position, Swap }
+import ./game { Game }
+import ./scorebook { Scorebook }
+import ./sides { Side }
+
+pub fn show(book: Scorebook) -> Text {
+  var lines: List<Text> = ["Sets: {tally(book, book.sets_won(:home), book.sets_won(:away))}"]
+  for index, score in book.finished_sets {
+    lines.push("Set {index + 1}: {tally(book, score.home, score.away)}")
+  }
+
+  if book.set_in_play() is some(game) {
+    lines.append(set_lines(book, game))
+  } else {
+    lines.push(match book.outcome() {
+      some(:won(side)) => "Match won by {name(book, side)}"
+      some(:drawn) => "Match drawn"
+      none => "Set {book.finished_sets.size + 1} is waiting for {what_is_missing(book)}"
+    })
+  }
+
+  lines.join("\n") + "\n"
+}
+
+fn name(book: Scorebook, side: Side) -> Text {
+  printf.replace_control_chars(book.teams.of(side).name)
+}
+
+fn tally(book: Scorebook, home: Int, away: Int) -> Text {
+  "{name(book, :home)} {home}, {name(book, :away)} {away}"
+}
+
+fn what_is_missing(book: Scorebook) -> Text {
+  late = Side.all.filter(side => not book.has_next_lineup(side))
+  if late.is_empty() { return "the first serve" }
+  "a lineup from {late.map(side => name(book, side)).join(" and ")}"
+}
+
+fn set_lines(book: Scorebook, game: Game) -> List<Text> {
+  cap = if game.length.cap is some(points) { ", capped at {points}" } else { "" }
+  score = tally(book, game.score.home, game.score.away)
+  var lines: List<Text> = [
+    "Set {book.finished_sets.size + 1}: {score} (playing to {game.length.points}{cap})",
+    "Next server: {name(book, game.serving)} {game.next_server(game.serving)}",
+  ]
+
+  for side in Side.all {
+    role = if side == game.serving {
+      "serving"
+    } else {
+      "receiving, then {game.next_server(side)} serves"
+    }
+
+    lines.extend(["", "{name(book, side)}, {role}"])
+    for line in team_lines(game, side) { lines.push("  {line}") }
+  }
+
+  lines
+}
+
+fn team_lines(game: Game, side: Side) -> List<Text> {
+  court = game.courts.of(side)
+  var lines = diagram(court) + libero_lines(court)
+  lines.push("Timeouts left: {game.timeouts_left(side)}")
+  left = court.substitutions_left(game.league).map(count => "{count}") else "no limit"
+  lines.push("Substitutions left: {left}")
+  if not court.substitutions.is_empty() {
+    made = court.substitutions.map(swap => "{swap.incoming} for {swap.outgoing}")
+    lines.push("Substitutions made: {made.join(", ")}")
+  }
+
+  changes = allowed_changes(game, side)
+  lines.push(if changes.is_empty() { "Changes allowed: none" } else { "Changes allowed:" })
+  for change in changes { lines.push("  {change}") }
+  lines
+}
+
+// The court as it looks from behind the team's own end line.
+fn diagram(court: Court) -> List<Text> {
+  ["+----- net -----+", row(court, [4, 3, 2]), row(court, [5, 6, 1]), "+---------------+"]
+}
+
+fn row(court: Court, positions: [Position; 3]) -> Text {
+  cells = positions.map(position => {
+    mark = if court.has_libero_at(position) { "L" } else { " " }
+    "{court.player_at(position)}{mark} ".pad_start(5)
+  })
+
+  "|{cells.join("")}|"
+}
+
+fn libero_lines(court: Court) -> List<Text> {
+  var lines: List<Text> = match court.libero {
+    :off_court => []
+    :on_court(libero, place) => ["Libero {libero} is in for {court.holders[place]}"]
+    :rotated_off(libero) => ["Libero {libero} has just rotated off"]
+  }
+
+  if court.libero_serving_place is some(place) {
+    lines.push("A libero may now serve only for {court.holders[place]}")
+  }
+
+  lines
+}
+
+fn allowed_changes(game: Game, side: Side) -> List<Text> {
+  var changes = by_incoming("sub", game.allowed_substitutions(side))
+    + by_incoming("libero", game.allowed_libero_swaps(side))
+  if game.courts.of(side).libero is :on_court(_, _) { changes.push("libero out") }
+  changes
+}
+
+// One line for each player who may come in, such as "sub 7 for 1, 2 or 5".
+fn by_incoming(action: Str, swaps: [Swap]) -> List<Text> {
+  var choices = Map<Player, List<Text>>()
+  for swap in swaps.sorted_by(each => (each.incoming, each.outgoing)) {
+    choices.get_or_insert(swap.incoming, []).push("{swap.outgoing}")
+  }
+
+  choices.map((incoming, outgoing) => "{action} {incoming} for {one_of(outgoing)}")
+}
+
+fn one_of(choices: [Text]) -> Text {
+  require not choices.is_empty()
+
+  last = choices.size - 1
+  if last == 0 { choices[0] } else { "{choices[..last].join(", ")} or {choices[last]}" }
+}

@@ -1,0 +1,77 @@
+import ./notation { Reader }
+
+const teams = "team Hawks 1 2 3 4 5 6 8 7 9\nteam Owls 11 12 13 14 15 16\n"
+const home_lineup = "lineup Hawks 1 2 3 4 5 6 libero 9\n"
+const lineups = home_lineup + "lineup Owls 11 12 13 14 15 16\n"
+const start = lineups + "serve Hawks\n"
+
+fn shown(text: Str) -> Text {
+  var reader = Reader.new()
+  for line in text.lines() { reader.read_line(line) }
+  show(reader.book else panic("both teams are listed"))
+}
+
+test "a set in play shows the courts, the servers and the changes allowed" {
+  plays = "libero Hawks 9 for 1\nrally Hawks\nrally Owls\ntimeout Hawks\nsub Hawks 7 for 3\n"
+  expect shown("sets 25/27\n" + teams + start + plays) == """
+    Sets: Hawks 0, Owls 0
+    Set 1: Hawks 1, Owls 1 (playing to 25, capped at 27)
+    Next server: Owls 12
+
+    Hawks, receiving, then 2 serves
+      +----- net -----+
+      |  4    7    2  |
+      |  5    6    9L |
+      +---------------+
+      Libero 9 is in for 1
+      A libero may now serve only for 1
+      Timeouts left: 1
+      Substitutions left: 17
+      Substitutions made: 7 for 3
+      Changes allowed:
+        sub 3 for 7
+        sub 8 for 2, 4, 5, 6 or 7
+        libero 9 for 5 or 6
+        libero out
+
+    Owls, serving
+      +----- net -----+
+      | 15   14   13  |
+      | 16   11   12  |
+      +---------------+
+      Timeouts left: 2
+      Substitutions left: 18
+      Changes allowed: none
+
+    """
+}
+
+test "a libero's leaving is shown until the next rally" {
+  text = teams + start + "libero Hawks 9 for 5\nrally Owls\nrally Hawks\n"
+  expect shown(text).contains("Libero 9 has just rotated off\n")
+  expect not shown(text + "rally Hawks").contains("rotated off")
+}
+
+test "a league may have no limit on substitutions" {
+  expect shown("substitutions unlimited\n" + teams + start)
+    .contains("Substitutions left: no limit\n")
+}
+
+test "between sets, it says what's missing" {
+  level = "Sets: Hawks 0, Owls 0\nSet 1 is waiting for"
+  expect shown(teams) == "{level} a lineup from Hawks and Owls\n"
+  expect shown(teams + home_lineup) == "{level} a lineup from Owls\n"
+  expect shown(teams + lineups) == "{level} the first serve\n"
+}
+
+test "a finished match shows each set and the outcome" {
+  first = teams + start + "rally Owls\nrally Owls\n"
+  expect shown("sets 2\n" + first)
+    == "Sets: Hawks 0, Owls 1\nSet 1: Hawks 0, Owls 2\nMatch won by Owls\n"
+  expect shown("sets 2 1/1\n" + first + start + "rally Hawks")
+    == "Sets: Hawks 1, Owls 1\nSet 1: Hawks 0, Owls 2\nSet 2: Hawks 1, Owls 0\nMatch drawn\n"
+}
+
+test "a team's name can't control the terminal" {
+  expect shown("team A\u{1b}[2J 1\nteam B 1").starts_with("Sets: A\u{fffd}[2J 0, B 0\n")
+}
