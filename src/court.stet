@@ -253,6 +253,15 @@ pub fn Court.replaced_by_libero(self) -> Player? {
 
 // Why this libero can't come in for this player, or none if she can.
 pub fn Court.libero_refusal(self, league: League, swap: Swap, is_serving: Bool) -> Refusal? {
+  // She may replace anyone in the back row. Only the serve can stop her.
+  claim if @lineup.liberos.has(swap.incoming) and swap.incoming != swap.outgoing {
+    spec may_serve = league.libero_may_serve and (@libero_serving_place else @rotation) == @rotation
+    (result is none)
+      == (swap.outgoing == @player_at(5)
+        or swap.outgoing == @player_at(6)
+        or (swap.outgoing == @player_at(1) and (may_serve or not is_serving)))
+  }
+
   Swap { incoming, outgoing } = swap
   if not @lineup.liberos.has(incoming) { return :not_a_libero(incoming) }
   position = @position_of(outgoing) else return :not_on_court(outgoing)

@@ -17,7 +17,7 @@ pub type Game {
   pub readonly length: SetLength,
   pub readonly courts: Both<Court>,
   pub readonly serving: Side,
-  pub readonly score: Both<Count> = Both { home: 0, away: 0 },
+  pub readonly score: Both<Size> = Both { home: 0, away: 0 },
   pub readonly timeouts_taken: Both<Count> = Both { home: 0, away: 0 },
 }
   claim every side: Side { @timeouts_taken.of(side) <= @league.timeouts }
@@ -65,6 +65,11 @@ pub fn Game.timeouts_left(self, side: Side) -> Int { @league.timeouts - @timeout
 
 // Why this play can't happen now, or none if it can.
 pub fn Game.refusal(self, play: Play) -> Refusal? {
+  // While the set lasts, a team may take every timeout that the league gives it.
+  claim if play is :timeout(side) and @winner() is none {
+    (result is none) == (@timeouts_taken.of(side) < @league.timeouts)
+  }
+
   if @winner() is not none { return :no_set_in_play }
   match play {
     :rally(_) => none

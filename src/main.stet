@@ -1,6 +1,8 @@
 // scorebook [FILE]
 //
 // Replays a scorebook, and prints how the match stands.
+must only panic explicitly
+
 import cli
 import io
 import system

@@ -123,8 +123,6 @@ fn by_incoming(action: Str, swaps: [Swap]) -> List<Text> {
 }
 
 fn one_of(choices: [Text]) -> Text {
-  require not choices.is_empty()
-
-  last = choices.size - 1
-  if last == 0 { choices[0] } else { "{choices[..last].join(", ")} or {choices[last]}" }
+  last = choices.last() else panic("a player is only listed if she has a choice")
+  if choices.size == 1 { last } else { "{choices[..choices.size - 1].join(", ")} or {last}" }
 }

@@ -1,7 +1,7 @@
 // The library's front door: a whole match, built up one entry at a time.
 import ./court { Court, Lineup, Player }
 import ./game { Game, Play, follows }
-import ./league { Count, League }
+import ./league { League }
 import ./refusal { Refusal }
 import ./sides { Both, Side }
 
@@ -17,8 +17,8 @@ pub type Outcome = won(Side) | drawn
 pub type Scorebook {
   pub readonly league: League,
   pub readonly teams: Both<Team>,
-  pub readonly finished_sets: List<Both<Count>> = [],  // their scores
-  pub readonly latest_set: Game? = none,               // This stays until the next set starts.
+  pub readonly finished_sets: List<Both<Size>> = [],  // their scores
+  pub readonly latest_set: Game? = none,              // This stays until the next set starts.
   next_courts: Both<Court?> = Both { home: none, away: none },
 }
   claim every side: Side {
