@@ -20,3 +20,19 @@
 6. The changes shown as allowed are exactly those that would be accepted, and an entry that's
    refused changes nothing.
 7. Each rally gives one point to its winner, and a set ends exactly when the league's rules say so.
+
+## Other rules
+- A team may name several liberos for a set, and one is on court at a time. One may replace another
+  directly, and they share the one serving place, which the first libero to serve fixes.
+- A libero can't start, and can't be in a substitution. Neither can the player she has replaced,
+  until the libero goes out. Starting liberos are entered after the `serve` line.
+- After a libero rotates off by herself, `libero TEAM out` is accepted once before the next rally,
+  and moves nobody.
+- Places, liberos, substitutions and timeouts all start afresh in each set.
+- The first serve isn't checked against the previous set's, since leagues differ on when to toss.
+- A second lineup before a set's first serve replaces the first.
+- A match with an even number of sets can be drawn. Nothing is accepted after the match is over.
+- A penalty point is entered as a rally.
+- Words and team names may be in any case. Shirt numbers are whole numbers, so 0 and 00 are the same
+  player. Both teams may use the same numbers.
+- A setting may be given only once.
