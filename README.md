@@ -94,6 +94,9 @@ Position 1 is the right back, where the server stands. 2, 3 and 4 are the front 
 left, 5 is the left back and 6 the middle back. The team that receives first rotates before it
 serves, so its first server is the second number in its lineup.
 
+When a rotation would take the libero to the front row, she leaves without an entry, and the player
+she replaced returns. NOTES.md has the finer rules.
+
 ## The library
 Start from `Scorebook` in src/scorebook.stet. Its `record` takes one entry, or fails with a `Refusal`
 that says why not. src/notation.stet reads the text above, and src/report.stet writes the report.
@@ -137,6 +140,6 @@ These are proved of the library, for every league and every series of entries:
   and its cap say so, and no team wins the match while the other could still catch up.
 
 These are only tested, by examples and by random matches against a separate, plain model: the extra
-rules of strict pairs, that each set starts from the lineups and the serve that were entered, that
-the match ends as soon as it's decided, and reading the text. The printed report and the exit codes
-are tested by examples.
+rules of strict pairs, that each set starts from the rosters, lineups and serve that were entered,
+that the match ends as soon as it's decided, and reading the text. The printed report and the exit
+codes are tested by examples.

@@ -99,7 +99,10 @@ pub fn Court.new(roster: Set<Player>, lineup: Lineup) -> Court {
 
 // Whether the team still stands as its lineup says.
 pub fn Court.is_unchanged(self) -> Bool {
-  @rotation == 0 and @substitutions.is_empty() and @libero is :off_court
+  @rotation == 0
+    and @substitutions.is_empty()
+    and @libero is :off_court
+    and @libero_serving_place is none
 }
 
 pub fn Court.place_at(self, position: Position) -> Place { (@rotation + position - 1) % 6 }

@@ -126,6 +126,14 @@ spec fn is_counted(before: Game, after: Game, play: Play, side: Side) -> Bool {
 spec fn has_moved(before: Court, after: Court, play: Play, side: Side, had_serve: Side) -> Bool {
   rotates = play == :rally(side) and side != had_serve
   after.rotation == (if rotates { (before.rotation + 1) % 6 } else { before.rotation })
+    and every place in 0..6 {
+      // This covers the player who is waiting behind a libero too.
+      holder = before.holders[place]
+      after.holders[place] == match play {
+        :substitution(team, swap) if team == side and holder == swap.outgoing => swap.incoming
+        else => holder
+      }
+    }
     and match play {
       :rally(_) if rotates => is_rotated(before, after)
       :substitution(team, swap) if team == side => is_swapped(before, after, swap)
@@ -137,11 +145,12 @@ spec fn has_moved(before: Court, after: Court, play: Play, side: Side, had_serve
     }
 }
 
-// The team's liberos, each player's place and the place where a libero has served all last the set.
+// The roster, the liberos, each player's place and the libero's serving place all last the set.
 spec fn remembers(before: Court, after: Court, play: Play, had_serve: Bool) -> Bool {
   libero_served = play is :rally(_) and had_serve and before.lineup.liberos.has(before.player_at(1))
 
-  identical(after.lineup, before.lineup)
+  identical(after.roster, before.roster)
+    and identical(after.lineup, before.lineup)
     and (every player, place in before.places { after.places.get(player) == place })
     and if libero_served {
       after.libero_serving_place == before.rotation
