@@ -27,6 +27,16 @@ pub type Scorebook {
 
   claim @set_in_play() is none or @outcome() is none
 
+  // No more sets are played than the league has, and each was won at the length that it gives it.
+  claim @finished_sets.size <= @league.sets.size
+  claim every index, score in @finished_sets {
+    @league.sets.get(index) is some(length)
+      and (length.is_won(score.home, score.away) or length.is_won(score.away, score.home))
+  }
+
+  // Each finished set counts for just one team.
+  claim @sets_won(:home) + @sets_won(:away) == @finished_sets.size
+
   // A set is played by the league's rules, to the length that the league gives that set.
   claim if @latest_set is some(game) and game.winner() is none {
     game.league == @league and @league.sets.get(@finished_sets.size) == game.length
@@ -47,11 +57,16 @@ pub fn Scorebook.sets_won(self, side: Side) -> Int {
 
 // How the match ended, or none if it hasn't. Only an even number of sets can be drawn.
 pub fn Scorebook.outcome(self) -> Outcome? {
+  spec sets_left = @league.sets.size - @finished_sets.size
+  spec lead = @sets_won(:home) - @sets_won(:away)
+  spec is_decided = lead > sets_left or -lead > sets_left
+
+  // A match ends after its last set, or as soon as it's decided, unless the league plays them all.
+  claim (result is not none) == (sets_left == 0 or (is_decided and not @league.plays_all_sets))
+
   // No team is named the winner while the other could still catch up.
-  claim if result is :won(side) {
-    sets_left = max(@league.sets.size - @finished_sets.size, 0)
-    @sets_won(side) > @sets_won(side.other()) + sets_left
-  }
+  claim if result is :won(side) { @sets_won(side) > @sets_won(side.other()) + sets_left }
+  claim (result == :drawn) == (sets_left == 0 and lead == 0)
 
   home = @sets_won(:home)
   away = @sets_won(:away)
@@ -78,6 +93,12 @@ pub fn Scorebook.record(edit self, entry: Entry) fails Refusal {
     @latest_set is some(game) and @finished_sets == old @finished_sets + [game.score]
   } else {
     @finished_sets == old @finished_sets
+  }
+
+  // It counts for the team that won its last rally.
+  claim every side: Side {
+    wins_set = @finished_sets.size > old @finished_sets.size and entry == :play(:rally(side))
+    @sets_won(side) == (old self).sets_won(side) + if wins_set { 1 } else { 0 }
   }
 
   if @outcome() is not none { fail :match_is_over }

@@ -56,6 +56,14 @@ test "an even number of sets can be drawn" {
   expect book.outcome() == :drawn
 }
 
+test "half of an even number of sets doesn't decide the match" {
+  var book = book_of([25, 25, 25, 25])
+  book.play_sets([:away, :away])
+  expect book.outcome() is none
+  book.play_sets([:away])
+  expect book.outcome() == :won(:away)
+}
+
 test "every set needs both lineups, and then a first serve" {
   var book = book_of([25, 25, 15])
   if each(false, true) { book.play_sets([:home]) }
