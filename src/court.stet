@@ -67,20 +67,34 @@ pub type Court {
 
 fn is_front_row(position: Position) -> Bool { position is 2..=4 }
 
-pub fn Court.new(roster: Set<Player>, lineup: Lineup) -> Court {
-  spec has_six_starters = every a in 0..6 {
+// Six different starters from the roster, and liberos from the rest of it.
+pub spec fn is_valid_lineup(roster: Set<Player>, lineup: Lineup) -> Bool {
+  has_six_starters = every a in 0..6 {
     roster.has(lineup.starters[a]) and every b in 0..a { lineup.starters[a] != lineup.starters[b] }
   }
 
-  spec has_spare_liberos = every libero in lineup.liberos {
+  has_spare_liberos = every libero in lineup.liberos {
     roster.has(libero) and not lineup.starters.has(libero)
   }
 
-  claim succeeds == (has_six_starters and has_spare_liberos)
+  has_six_starters and has_spare_liberos
+}
 
-  claim if succeeds {
-    every position: Position { result.player_at(position) == lineup.starters[position - 1] }
-  }
+// The starters stand where the lineup puts them, nobody else has a place, and nothing has happened.
+pub spec fn starts_from(court: Court, roster: Set<Player>, lineup: Lineup) -> Bool {
+  identical(court.roster, roster)
+    and identical(court.lineup, lineup)
+    and (every position: Position { court.player_at(position) == lineup.starters[position - 1] })
+    and (every player, place in court.places { player == lineup.starters[place] })
+    and court.rotation == 0
+    and court.substitutions.is_empty()
+    and court.libero is :off_court
+    and court.libero_serving_place is none
+}
+
+pub fn Court.new(roster: Set<Player>, lineup: Lineup) -> Court {
+  claim succeeds == is_valid_lineup(roster, lineup)
+  claim if succeeds { starts_from(result, roster, lineup) }
 
   var places = Map<Player, Place>()
   for place, player in lineup.starters {

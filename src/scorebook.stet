@@ -1,5 +1,5 @@
 // The library's front door: a whole match, built up one entry at a time.
-import ./court { Court, Lineup, Player }
+import ./court { Court, Lineup, Player, is_valid_lineup, starts_from }
 import ./game { Game, Play, follows }
 import ./league { League }
 import ./refusal { Refusal }
@@ -22,10 +22,17 @@ pub type Scorebook {
   next_courts: Both<Court?> = Both { home: none, away: none },
 }
   claim every side: Side {
-    if @next_courts.of(side) is some(court) { court.is_unchanged() }
+    if @next_courts.of(side) is some(court) {
+      starts_from(court, @teams.of(side).roster, court.lineup)
+    }
   }
 
   claim @set_in_play() is none or @outcome() is none
+
+  // A set uses up its lineups, so the next one needs its own.
+  claim if @set_in_play() is not none {
+    every side: Side { @next_lineup(side) is none }
+  }
 
   // No more sets are played than the league has, and each was won at the length that it gives it.
   claim @finished_sets.size <= @league.sets.size
@@ -42,14 +49,40 @@ pub type Scorebook {
     game.league == @league and @league.sets.get(@finished_sets.size) == game.length
   }
 
-pub fn Scorebook.new(league: League, teams: Both<Team>) -> Scorebook { Scorebook { league, teams } }
+  // Each team plays from its own roster.
+  claim if @latest_set is some(game) {
+    every side: Side {
+      identical(game.courts.of(side).roster, @teams.of(side).roster)
+    }
+  }
+
+  // The league and the teams last the match.
+  claim every method { @league == old @league and identical(@teams, old @teams) }
+
+pub fn Scorebook.new(league: League, teams: Both<Team>) -> Scorebook {
+  claim result.league == league and identical(result.teams, teams)
+  claim result.finished_sets.is_empty() and result.latest_set is none
+  claim every side: Side { result.next_lineup(side) is none }
+
+  Scorebook { league, teams }
+}
 
 pub fn Scorebook.set_in_play(self) -> read Game? {
+  claim (result is not none) == (@latest_set is some(game) and game.winner() is none)
+  claim if result is some(game) { @latest_set is some(latest) and identical(game, latest) }
+
   if @latest_set is some(game) and game.winner() is none { game } else { none }
 }
 
+// The lineup that this side has handed in for the next set.
+pub spec fn Scorebook.next_lineup(self, side: Side) -> Lineup? { @next_courts.of(side)?.lineup }
+
 // Whether this side has handed in its lineup for the next set.
-pub fn Scorebook.has_next_lineup(self, side: Side) -> Bool { @next_courts.of(side) is not none }
+pub fn Scorebook.has_next_lineup(self, side: Side) -> Bool {
+  claim result == (@next_lineup(side) is not none)
+
+  @next_courts.of(side) is not none
+}
 
 pub fn Scorebook.sets_won(self, side: Side) -> Int {
   @finished_sets.count(score => score.of(side) > score.of(side.other()))
@@ -75,9 +108,43 @@ pub fn Scorebook.outcome(self) -> Outcome? {
   if home > away { :won(:home) } else if away > home { :won(:away) } else { :drawn }
 }
 
+// Before a set, the book takes a valid lineup, or a first serve once it has both lineups.
+pub spec fn prepares_set(book: Scorebook, entry: Entry) -> Bool {
+  match entry {
+    :lineup(side, lineup) => is_valid_lineup(book.teams.of(side).roster, lineup)
+    :first_serve(_) => every side: Side { book.next_lineup(side) is not none }
+    :play(_) => false
+  }
+}
+
+// Each team starts from its own roster and lineup, with nothing carried over from an earlier set.
+pub spec fn is_new_set(before: Scorebook, game: Game) -> Bool {
+  every side: Side {
+    before.next_lineup(side) is some(lineup)
+      and starts_from(game.courts.of(side), before.teams.of(side).roster, lineup)
+      and game.score.of(side) == 0
+      and game.timeouts_taken.of(side) == 0
+  }
+}
+
 pub fn Scorebook.record(edit self, entry: Entry) fails Refusal {
   claim if fails { identical(self, old self) }
   claim if (old self).outcome() is not none { fails }
+
+  claim if (old self).outcome() is none and (old self).set_in_play() is none {
+    succeeds == prepares_set(old self, entry)
+  }
+
+  // A lineup replaces any that its team had handed in, and leaves the other team's alone.
+  claim if succeeds and entry is :lineup(side, lineup) {
+    identical(@next_lineup(side), some(lineup))
+      and identical(@next_lineup(side.other()), (old self).next_lineup(side.other()))
+      and identical(@latest_set, old @latest_set)
+  }
+
+  claim if succeeds and entry is :first_serve(side) {
+    @set_in_play() is some(game) and game.serving == side and is_new_set(old self, game)
+  }
 
   // During a set, the book accepts just the plays that the set does, and they have the same effect.
   claim if (old self).set_in_play() is some(before) {

@@ -87,3 +87,19 @@ test "a new set gives back the substitutions, the timeouts and the choice of pla
 
   expect book.sets_won(:home) == 1 and book.sets_won(:away) == 1
 }
+
+test "a second lineup replaces the first, unless it's refused" {
+  var book = book_of([25])
+  for side in Side.all { book.record(plain_lineup(side)) }
+  book.record(:lineup(:away, Lineup { starters: [7, 6, 5, 4, 3, 2] }))
+  expect book.record(:lineup(:away, Lineup { starters: [1, 2, 3, 4, 5, 8] })) fails :not_on_roster(
+    8
+  )
+  book.record(:first_serve(:home))
+
+  // The first lineup gave 1 no place in the order.
+  book.record(:play(:substitution(:away, Swap { incoming: 1, outgoing: 4 })))
+  game = book.set_in_play() else panic("the set has begun")
+  expect game.courts.home.players() == [1, 2, 3, 4, 5, 6]
+  expect game.courts.away.players() == [7, 6, 5, 1, 3, 2]
+}
