@@ -50,6 +50,17 @@ pub type Court {
     every player, place in old @places { @places.get(player) == place }
   }
 
+  // The list of substitutions accounts for who has a place, and for who holds it.
+  claim every swap in @substitutions {
+    @places.get(swap.incoming) is some(place) and @places.get(swap.outgoing) == place
+  }
+  claim every player, place in @places { player == @lineup.starters[place] or @has_come_in(player) }
+  claim every player, place in @places { player == @holders[place] or @has_gone_out(player) }
+  claim every place: Place {
+    starter = @lineup.starters[place]
+    if @holders[place] == starter { @has_gone_out(starter) == @has_come_in(starter) }
+  }
+
   // The team has six different players on court, all from its roster.
   claim every a: Position {
     every b: Position { a == b or @player_at(a) != @player_at(b) }
@@ -64,6 +75,14 @@ pub type Court {
 
   // A libero is never at the net.
   claim every position in 2..=4 { not @lineup.liberos.has(@player_at(position)) }
+
+pub spec fn Court.has_come_in(self, player: Player) -> Bool {
+  any swap in @substitutions { swap.incoming == player }
+}
+
+pub spec fn Court.has_gone_out(self, player: Player) -> Bool {
+  any swap in @substitutions { swap.outgoing == player }
+}
 
 fn is_front_row(position: Position) -> Bool { position is 2..=4 }
 
@@ -195,23 +214,51 @@ pub fn Court.substitutions_left(self, league: League) -> Int? {
   (try league.substitutions) - @substitutions.size
 }
 
-// Why this substitution isn't allowed, or none if it is.
-pub fn Court.substitution_refusal(self, league: League, swap: Swap) -> Refusal? {
-  // With open pairs, these are all the conditions. Strict pairs only add to them.
-  spec is_from_bench = @roster.has(swap.incoming)
+// With open pairs, these are all the conditions. Strict pairs only add to them.
+pub spec fn Court.may_substitute(self, league: League, swap: Swap) -> Bool {
+  is_from_bench = @roster.has(swap.incoming)
     and not @lineup.liberos.has(swap.incoming)
     and not @holders.has(swap.incoming)
-  spec takes_own_place = any position: Position {
+  takes_own_place = any position: Position {
     @player_at(position) == swap.outgoing
       and not @has_libero_at(position)
       and (@places.get(swap.incoming) else @place_at(position)) == @place_at(position)
   }
 
-  spec is_within_limit = if league.substitutions is some(limit) { @substitutions.size < limit }
-  spec is_legal = is_from_bench and takes_own_place and is_within_limit
+  is_within_limit = if league.substitutions is some(limit) { @substitutions.size < limit }
+  is_from_bench and takes_own_place and is_within_limit
+}
+
+// Either a starter goes out for the first time, or she comes back for the player who replaced her.
+pub spec fn Court.fits_strict_pair(self, swap: Swap) -> Bool {
+  Swap { incoming, outgoing } = swap
+  opens_pair = @lineup.starters.has(outgoing) and not @has_gone_out(outgoing)
+  closes_pair = @lineup.starters.has(incoming)
+    and @substitutions.has(Swap { incoming: outgoing, outgoing: incoming })
+  opens_pair or closes_pair
+}
+
+// Each substitution was of a starter and a substitute, and nobody has come in or gone out twice.
+pub spec fn Court.has_strict_pairs(self) -> Bool {
+  every at, swap in @substitutions {
+    @lineup.starters.has(swap.incoming) != @lineup.starters.has(swap.outgoing)
+      and (if @lineup.starters.has(swap.incoming) { @holders.has(swap.incoming) })
+      and every before in 0..at {
+        earlier = @substitutions[before]
+        earlier.incoming != swap.incoming and earlier.outgoing != swap.outgoing
+      }
+  }
+}
+
+// Why this substitution isn't allowed, or none if it is.
+pub fn Court.substitution_refusal(self, league: League, swap: Swap) -> Refusal? {
+  spec is_legal = @may_substitute(league, swap)
 
   claim if result is none { is_legal }
   claim if is_legal and league.pairs == :open { result is none }
+  claim if league.pairs == :strict and @has_strict_pairs() {
+    (result is none) == (is_legal and @fits_strict_pair(swap))
+  }
 
   Swap { incoming, outgoing } = swap
   if not @roster.has(incoming) { return :not_on_roster(incoming) }
@@ -222,6 +269,11 @@ pub fn Court.substitution_refusal(self, league: League, swap: Swap) -> Refusal? 
 
   if @place_held_by(incoming) is not none { return :already_on_court(incoming) }
   place = @place_held_by(outgoing) else return :not_on_court(outgoing)
+
+  // This is the position that `may_substitute` asks for.
+  spec position = @position_of_place(place)
+  prove @place_at(position) == place and @player_at(position) == outgoing
+
   if @places.get(incoming) is some(original) and original != place {
     return :wrong_place(incoming, @holders[original])
   }
@@ -255,6 +307,8 @@ pub fn Court.substitute(edit self, league: League, swap: Swap) fails Refusal {
   claim if succeeds {
     is_swapped(old self, self, swap) and @substitutions == old @substitutions + [swap]
   }
+
+  claim if league.pairs == :strict and (old self).has_strict_pairs() { @has_strict_pairs() }
 
   if @substitution_refusal(league, swap) is some(reason) { fail reason }
   place = @place_held_by(swap.outgoing) else panic("the outgoing player is on court")

@@ -25,6 +25,10 @@ pub type Game {
     every side: Side { @courts.of(side).substitutions.size <= limit }
   }
 
+  claim if @league.pairs == :strict {
+    every side: Side { @courts.of(side).has_strict_pairs() }
+  }
+
   // A libero is the server only if the league lets her be, and only ever in one place.
   claim {
     court = @courts.of(@serving)
@@ -68,6 +72,12 @@ pub fn Game.refusal(self, play: Play) -> Refusal? {
   // While the set lasts, a team may take every timeout that the league gives it.
   claim if play is :timeout(side) and @winner() is none {
     (result is none) == (@timeouts_taken.of(side) < @league.timeouts)
+  }
+
+  claim if play is :substitution(side, swap) and @winner() is none {
+    court = @courts.of(side)
+    fits_pair = @league.pairs == :open or court.fits_strict_pair(swap)
+    (result is none) == (court.may_substitute(@league, swap) and fits_pair)
   }
 
   if @winner() is not none { return :no_set_in_play }
@@ -114,12 +124,11 @@ pub spec fn follows(before: Game, after: Game, play: Play) -> Bool {
 spec fn is_counted(before: Game, after: Game, play: Play, side: Side) -> Bool {
   points = if play == :rally(side) { 1 } else { 0 }
   timeouts = if play == :timeout(side) { 1 } else { 0 }
-  substitutions = if play is :substitution(team, _) and team == side { 1 } else { 0 }
+  swaps: [Swap] = if play is :substitution(team, swap) and team == side { [swap] } else { [] }
 
   after.score.of(side) == before.score.of(side) + points
     and after.timeouts_taken.of(side) == before.timeouts_taken.of(side) + timeouts
-    and after.courts.of(side).substitutions.size
-      == before.courts.of(side).substitutions.size + substitutions
+    and after.courts.of(side).substitutions == before.courts.of(side).substitutions + swaps
 }
 
 // A team rotates exactly when it wins back the serve. Otherwise only its own changes move anyone.
