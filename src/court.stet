@@ -146,6 +146,8 @@ fn Court.position_of_place(self, place: Place) -> Position { (place - @rotation 
 pub fn Court.holder_at(self, position: Position) -> Player { @holders[@place_at(position)] }
 
 pub fn Court.has_libero_at(self, position: Position) -> Bool {
+  claim result == @lineup.liberos.has(@player_at(position))
+
   @libero is :on_court(_, place) and place == @place_at(position)
 }
 
@@ -163,6 +165,8 @@ pub fn Court.position_of(self, player: Player) -> Position? {
 
 // The six players on court, from position 1 to position 6.
 pub fn Court.players(self) -> [Player; 6] {
+  claim every position: Position { result[position - 1] == @player_at(position) }
+
   [@player_at(1), @player_at(2), @player_at(3), @player_at(4), @player_at(5), @player_at(6)]
 }
 
@@ -322,16 +326,20 @@ pub fn Court.replaced_by_libero(self) -> Player? {
   if @libero is :on_court(_, place) { @holders[place] } else { none }
 }
 
+// A libero may replace anyone else in the back row. Only the serve can stop her.
+pub spec fn Court.may_bring_libero_in(self, league: League, swap: Swap, is_serving: Bool) -> Bool {
+  may_serve = league.libero_may_serve and (@libero_serving_place else @rotation) == @rotation
+
+  @lineup.liberos.has(swap.incoming)
+    and swap.incoming != swap.outgoing
+    and (swap.outgoing == @player_at(5)
+      or swap.outgoing == @player_at(6)
+      or (swap.outgoing == @player_at(1) and (may_serve or not is_serving)))
+}
+
 // Why this libero can't come in for this player, or none if she can.
 pub fn Court.libero_refusal(self, league: League, swap: Swap, is_serving: Bool) -> Refusal? {
-  // She may replace anyone in the back row. Only the serve can stop her.
-  claim if @lineup.liberos.has(swap.incoming) and swap.incoming != swap.outgoing {
-    spec may_serve = league.libero_may_serve and (@libero_serving_place else @rotation) == @rotation
-    (result is none)
-      == (swap.outgoing == @player_at(5)
-        or swap.outgoing == @player_at(6)
-        or (swap.outgoing == @player_at(1) and (may_serve or not is_serving)))
-  }
+  claim (result is none) == @may_bring_libero_in(league, swap, is_serving)
 
   Swap { incoming, outgoing } = swap
   if not @lineup.liberos.has(incoming) { return :not_a_libero(incoming) }
@@ -368,8 +376,18 @@ pub fn Court.bring_libero_in(edit self, league: League, swap: Swap, is_serving: 
   @libero = :on_court(swap.incoming, @place_at(position))
 }
 
+pub spec fn Court.just_rotated_off(self) -> Player? {
+  if @libero is :rotated_off(libero) { libero } else { none }
+}
+
 // A scorer who sees the libero rotate off may well write that down, so it's accepted too.
+pub spec fn Court.may_take_libero_out(self) -> Bool {
+  @just_rotated_off() is not none or any player in @players() { @lineup.liberos.has(player) }
+}
+
 pub fn Court.libero_out_refusal(self) -> Refusal? {
+  claim (result is none) == @may_take_libero_out()
+
   if @libero is :off_court { :no_libero_on_court } else { none }
 }
 

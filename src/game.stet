@@ -80,6 +80,14 @@ pub fn Game.refusal(self, play: Play) -> Refusal? {
     (result is none) == (court.may_substitute(@league, swap) and fits_pair)
   }
 
+  claim if play is :libero_in(side, swap) and @winner() is none {
+    (result is none) == @courts.of(side).may_bring_libero_in(@league, swap, side == @serving)
+  }
+
+  claim if play is :libero_out(side) and @winner() is none {
+    (result is none) == @courts.of(side).may_take_libero_out()
+  }
+
   if @winner() is not none { return :no_set_in_play }
   match play {
     :rally(_) => none
@@ -117,6 +125,7 @@ pub spec fn follows(before: Game, after: Game, play: Play) -> Bool {
       is_counted(before, after, play, side)
         and has_moved(before.courts.of(side), after.courts.of(side), play, side, before.serving)
         and remembers(before.courts.of(side), after.courts.of(side), play, side == before.serving)
+        and notes_libero_leaving(before, after, play, side)
     }
 }
 
@@ -166,6 +175,19 @@ spec fn remembers(before: Court, after: Court, play: Play, had_serve: Bool) -> B
     } else {
       after.libero_serving_place == before.libero_serving_place
     }
+}
+
+// A libero rotates off only from position 5. That's noted until the next rally, or until her team
+// makes another entry for a libero.
+spec fn notes_libero_leaving(before: Game, after: Game, play: Play, side: Side) -> Bool {
+  court = before.courts.of(side)
+  rotates = play == :rally(side) and side != before.serving
+
+  after.courts.of(side).just_rotated_off() == match play {
+    :rally(_) => if rotates and court.has_libero_at(5) { court.player_at(5) } else { none }
+    :libero_in(team, _) | :libero_out(team) if team == side => none
+    else => court.just_rotated_off()
+  }
 }
 
 // This is the only way to change a Game.
