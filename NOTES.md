@@ -27,7 +27,7 @@
 - A libero can't start, and can't be in a substitution. Neither can the player she has replaced,
   until the libero goes out. Starting liberos are entered after the `serve` line.
 - After a libero rotates off by herself, `libero TEAM out` is accepted once before the next rally,
-  and moves nobody.
+  and moves nobody. Until then it's listed among the changes allowed.
 - Places, liberos, substitutions and timeouts all start afresh in each set.
 - The first serve isn't checked against the previous set's, since leagues differ on when to toss.
 - A second lineup before a set's first serve replaces the first.

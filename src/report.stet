@@ -106,9 +106,11 @@ fn libero_lines(court: Court) -> List<Text> {
 }
 
 fn allowed_changes(game: Game, side: Side) -> List<Text> {
+  claim result.has("libero out") == (game.refusal(:libero_out(side)) is none)
+
   var changes = by_incoming("sub", game.allowed_substitutions(side))
     + by_incoming("libero", game.allowed_libero_swaps(side))
-  if game.courts.of(side).libero is :on_court(_, _) { changes.push("libero out") }
+  if game.refusal(:libero_out(side)) is none { changes.push("libero out") }
   changes
 }
 

@@ -52,6 +52,12 @@ test "a libero's leaving is shown until the next rally" {
   expect not shown(text + "rally Hawks").contains("rotated off")
 }
 
+test "after a libero rotates off, libero out is listed for as long as it's accepted" {
+  text = teams + start + "libero Hawks 9 for 5\nrally Owls\nrally Hawks\n"
+  expect shown(text + each("", "timeout Hawks", "sub Hawks 7 for 3")).contains("  libero out\n")
+  expect not shown(text + each("libero Hawks out", "rally Hawks")).contains("libero out")
+}
+
 test "a league may have no limit on substitutions" {
   expect shown("substitutions unlimited\n" + teams + start)
     .contains("Substitutions left: no limit\n")
