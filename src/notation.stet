@@ -63,11 +63,28 @@ pub type Reader {
   home: Team? = none,
   pub readonly book: Scorebook? = none,  // This opens once both teams are listed.
 }
+  // No setting is accepted too late to count, and the team that's listed first is the home team.
+  claim if @book is some(book) {
+    book.league == @league and @home is some(home) and identical(book.teams.home, home)
+  }
+
+  // A name can't mean both teams.
+  claim if @book is some(book) { not is_called(book.teams.home, book.teams.away.name) }
 
 pub fn Reader.new() -> Reader { Reader {} }
 
 // A line that fails changes nothing, so the caller may correct it and carry on.
 pub fn Reader.read_line(edit self, line: Str) fails Mistake | Refusal {
+  claim if fails { identical(self, old self) }
+
+  // Once the book is open, no line changes its league or its teams, or undoes a finished set.
+  claim if old @book is some(before) {
+    @book is some(after)
+      and after.league == before.league
+      and identical(after.teams, before.teams)
+      and before.finished_sets.is_prefix_of(after.finished_sets)
+  }
+
   words = without_comment(line)
   first = (words.first() else return).lower_ascii()
   rest = words[1..]
