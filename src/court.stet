@@ -215,6 +215,12 @@ pub fn Court.place_held_by(self, player: Player) -> Place? {
 
 // This is none if the league has no limit.
 pub fn Court.substitutions_left(self, league: League) -> Int? {
+  claim if league.substitutions is some(limit) {
+    result is some(left) and left + @substitutions.size == limit
+  } else {
+    result is none
+  }
+
   (try league.substitutions) - @substitutions.size
 }
 

@@ -65,7 +65,11 @@ pub fn Game.next_server(self, side: Side) -> Player {
   @courts.of(side).player_at(if side == @serving { 1 } else { 2 })
 }
 
-pub fn Game.timeouts_left(self, side: Side) -> Int { @league.timeouts - @timeouts_taken.of(side) }
+pub fn Game.timeouts_left(self, side: Side) -> Int {
+  claim result >= 0 and result + @timeouts_taken.of(side) == @league.timeouts
+
+  @league.timeouts - @timeouts_taken.of(side)
+}
 
 // Why this play can't happen now, or none if it can.
 pub fn Game.refusal(self, play: Play) -> Refusal? {

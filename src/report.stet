@@ -116,12 +116,30 @@ fn allowed_changes(game: Game, side: Side) -> List<Text> {
 
 // One line for each player who may come in, such as "sub 7 for 1, 2 or 5".
 fn by_incoming(action: Str, swaps: [Swap]) -> List<Text> {
-  var choices = Map<Player, List<Text>>()
-  for swap in swaps.sorted_by(each => (each.incoming, each.outgoing)) {
-    choices.get_or_insert(swap.incoming, []).push("{swap.outgoing}")
+  choices_among(swaps).map((incoming, outgoing) => {
+    "{action} {incoming} for {one_of(outgoing.map(player => "{player}"))}"
+  })
+}
+
+spec fn offers(choices: Map<Player, List<Player>>, swap: Swap) -> Bool {
+  choices.get(swap.incoming) is some(outgoing) and outgoing.has(swap.outgoing)
+}
+
+// Whom each incoming player may replace.
+fn choices_among(swaps: [Swap]) -> Map<Player, List<Player>> {
+  // Grouping the swaps neither drops one nor makes one up.
+  claim every swap: Swap { offers(result, swap) == swaps.has(swap) }
+  claim every _, outgoing in result { not outgoing.is_empty() }
+
+  var choices = Map<Player, List<Player>>()
+  in_order = swaps.sorted_by(each => (each.incoming, each.outgoing))
+  for at, swap in in_order {
+    invariant every other: Swap { offers(choices, other) == in_order[..at].has(other) }
+
+    choices.get_or_insert(swap.incoming, []).push(swap.outgoing)
   }
 
-  choices.map((incoming, outgoing) => "{action} {incoming} for {one_of(outgoing)}")
+  choices
 }
 
 fn one_of(choices: [Text]) -> Text {
