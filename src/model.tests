@@ -22,17 +22,31 @@ data Rules {
 
 // The model moves these around the floor. `history` has everyone who has stood there, latest last.
 data Spot { history: List<Int>, libero: Int? = none, libero_has_served: Bool = false }
-data Squad { spots: List<Spot>, score: Int = 0, timeouts: Int = 0, just_lost_libero: Bool = false }
 
-// Each roster is 1 to 11, and 12 is a stranger.
-const liberos = [10, 11]
+data Squad {
+  roster: List<Int>,
+  liberos: List<Int>,
+  spots: List<Spot>,
+  score: Int = 0,
+  timeouts: Int = 0,
+  just_lost_libero: Bool = false,
+}
+
+// Each team has its own few of the shirts below this, so some are on both rosters and some on none.
+const shirt_count = 14
 const names = ["Hawks", "Owls"]
 
 fn Spot.player(self) -> Int { @libero else @history[@history.size - 1] }
 
+// The lineup is six starters, and then the liberos.
+fn Squad.new(roster: [Int], lineup: [Int]) -> Squad {
+  Squad { roster, liberos: lineup[6..], spots: lineup[..6].map(each => Spot { history: [each] }) }
+}
+
 fn Squad.may_sub(self, rules: Rules, incoming: Int, outgoing: Int) -> Bool {
   spot = @spots.first_where(each => each.player() == outgoing) else return false
-  if incoming > 9 or spot.libero is not none or incoming == outgoing { return false }
+  if not @roster.has(incoming) or @liberos.has(incoming) { return false }
+  if spot.libero is not none or incoming == outgoing { return false }
   if @spots.any(other => other != spot and other.history.has(incoming)) { return false }
   if @spots.sum(each => each.history.size - 1) == rules.substitutions { return false }
   if not rules.is_strict or spot.history.size == 1 { return true }
@@ -40,10 +54,14 @@ fn Squad.may_sub(self, rules: Rules, incoming: Int, outgoing: Int) -> Bool {
 }
 
 fn Squad.may_libero(self, rules: Rules, incoming: Int, outgoing: Int, is_serving: Bool) -> Bool {
-  if not liberos.has(incoming) or incoming == outgoing { return false }
+  if not @liberos.has(incoming) or incoming == outgoing { return false }
   if @spots[4].player() == outgoing or @spots[5].player() == outgoing { return true }
   may_serve = rules.libero_serves and not @spots[1..].any(spot => spot.libero_has_served)
   @spots[0].player() == outgoing and (may_serve or not is_serving)
+}
+
+fn Squad.may_clear_libero(self) -> Bool {
+  @just_lost_libero or @spots.any(spot => spot.libero is not none)
 }
 
 fn Squad.clear_libero(edit self) {
@@ -51,7 +69,25 @@ fn Squad.clear_libero(edit self) {
   @just_lost_libero = false
 }
 
-data Model { rules: Rules, squads: List<Squad>, serving: Int }
+data Model {
+  rules: Rules,
+  squads: List<Squad>,  // Between sets, these only serve to make up plays that have to be refused.
+  serving: Int = 0,
+  is_playing: Bool = false,
+  lineups: List<List<Int>> = [[], []],  // for the next set, and empty until they're handed in
+  scores: List<(Int, Int)> = [],        // of the finished sets
+}
+
+fn Model.new(rules: Rules, edit rng: random.Rng) -> Model {
+  var squads = List<Squad>(), shirts = List.filled_by(shirt_count, shirt => Int(shirt))
+  for _ in names {
+    rng.shuffle(edit shirts)
+    size = 6 + max(rng.below(7), rng.below(7))  // Most teams have a bench.
+    squads.push(Squad.new(shirts[..size], shirts[..6]))
+  }
+
+  Model { rules, squads }
+}
 
 fn Model.rally(edit self, winner: Int) {
   for edit squad in @squads { squad.just_lost_libero = false }
@@ -65,8 +101,13 @@ fn Model.rally(edit self, winner: Int) {
   if squad.spots[3].libero.take() is not none { squad.just_lost_libero = true }
 }
 
-// Tries a random play. Returns its line, and whether it was legal.
-fn Model.step(edit self, edit rng: random.Rng) -> (Text, Bool) {
+// Usually one of the likely players, and sometimes any shirt at all.
+fn pick(likely: [Int], edit rng: random.Rng) -> Int {
+  if likely.is_empty() or rng.below(6) == 0 { return rng.below(shirt_count) }
+  likely[rng.below(likely.size)]
+}
+
+fn Model.try_play(edit self, edit rng: random.Rng) -> (Text, Bool) {
   team = rng.below(2)
   kind = rng.below(12)
   if kind < 4 {
@@ -82,16 +123,16 @@ fn Model.step(edit self, edit rng: random.Rng) -> (Text, Bool) {
   }
 
   if kind == 5 {
-    is_legal = squad.just_lost_libero or squad.spots.any(spot => spot.libero is not none)
+    is_legal = squad.may_clear_libero()
     squad.clear_libero()
     return ("libero {names[team]} out", is_legal)
   }
 
   at = rng.below(6)
-  outgoing = if rng.below(8) == 0 { 1 + rng.below(12) } else { squad.spots[at].player() }
+  outgoing = pick([squad.spots[at].player()], edit rng)
   position = squad.spots.find_where(spot => spot.player() == outgoing)
   if kind < 9 {
-    incoming = 9 + rng.below(3)
+    incoming = pick(squad.liberos, edit rng)
     is_legal = squad.may_libero(@rules, incoming, outgoing, team == @serving)
     if is_legal and position is some(index) {
       squad.clear_libero()
@@ -101,24 +142,98 @@ fn Model.step(edit self, edit rng: random.Rng) -> (Text, Bool) {
     return ("libero {names[team]} {incoming} for {outgoing}", is_legal)
   }
 
-  incoming = if rng.below(3) == 0 { squad.spots[at].history[0] } else { 1 + rng.below(12) }
+  incoming = if rng.below(3) == 0 {
+    squad.spots[at].history[0]
+  } else {
+    pick(squad.roster, edit rng)
+  }
+
   is_legal = squad.may_sub(@rules, incoming, outgoing)
   if is_legal and position is some(index) { squad.spots[index].history.push(incoming) }
   ("sub {names[team]} {incoming} for {outgoing}", is_legal)
 }
 
-fn Model.is_over(self, points: Int) -> Bool {
+fn spaced(shirts: [Int]) -> Text { shirts.map(shirt => "{shirt}").join(" ") }
+
+fn Model.try_lineup(edit self, edit rng: random.Rng) -> (Text, Bool) {
+  team = rng.below(2)
+  roster = @squads[team].roster
+  var lineup = copy roster
+  rng.shuffle(edit lineup)
+  lineup.truncate(6 + rng.below(4))
+  if rng.below(3) == 0 { lineup[rng.below(lineup.size)] = rng.below(shirt_count) }
+
+  is_legal = @is_between_sets()
+    and lineup.all(player => roster.has(player) and lineup.count(each => each == player) == 1)
+  if is_legal { @lineups[team] = lineup }
+  liberos = if lineup.size > 6 { " libero {spaced(lineup[6..])}" } else { "" }
+  ("lineup {names[team]} {spaced(lineup[..6])}{liberos}", is_legal)
+}
+
+fn Model.try_serve(edit self, team: Int) -> (Text, Bool) {
+  is_legal = @is_between_sets() and @lineups.all(lineup => not lineup.is_empty())
+  if is_legal {
+    @squads = [0, 1].map(each => Squad.new(@squads[each].roster, @lineups[each]))
+    @lineups = [[], []]
+    @serving = team
+    @is_playing = true
+  }
+
+  ("serve {names[team]}", is_legal)
+}
+
+// Tries a random entry, of any kind at any time. Returns its line, and whether it was legal.
+fn Model.step(edit self, edit rng: random.Rng) -> (Text, Bool) {
+  kind = rng.below(if @is_playing { 40 } else { 4 })
+  if kind < 2 { return @try_lineup(edit rng) }
+  if kind == 2 { return @try_serve(rng.below(2)) }
+  if not @is_playing {
+    var scratch = copy self
+    return (scratch.try_play(edit rng).0, false)
+  }
+
+  tried = @try_play(edit rng)
+  if @is_set_over() {
+    @scores.push((@squads[0].score, @squads[1].score))
+    @is_playing = false
+  }
+
+  tried
+}
+
+fn Model.points(self) -> Int { @rules.points + @scores.size }
+
+fn Model.is_set_over(self) -> Bool {
   high = max(@squads[0].score, @squads[1].score)
   low = min(@squads[0].score, @squads[1].score)
-  (high >= points and high >= low + 2) or high - points == @rules.cap_above
+  (high >= @points() and high >= low + 2) or high - @points() == @rules.cap_above
 }
+
+// How many sets the home team is ahead by.
+fn Model.lead(self) -> Int { @scores.sum(score => (score.0 - score.1).sign()) }
+
+fn Model.is_match_over(self) -> Bool {
+  sets_left = @rules.set_count - @scores.size
+  sets_left == 0 or (not @rules.plays_all and @lead().abs() > sets_left)
+}
+
+fn Model.is_between_sets(self) -> Bool { not @is_playing and not @is_match_over() }
 
 fn as_pairs(swaps: [Swap]) -> List<(Int, Int)> {
   swaps.map(swap => (Int(swap.incoming), Int(swap.outgoing))).sorted()
 }
 
 fn Model.expect_same(self, book: Scorebook) {
-  game = book.set_in_play() else panic("the model's set is still in play")
+  expect book.finished_sets.map(score => (Int(score.home), Int(score.away))) == @scores
+  expect book.outcome() == match @lead().sign() {
+    _ if not @is_match_over() => none
+    1 => :won(:home)
+    -1 => :won(:away)
+    else => :drawn
+  }
+
+  expect (book.set_in_play() is not none) == @is_playing
+  game = book.set_in_play() else return
   expect game.serving == Side.all[@serving]
   for team, squad in @squads {
     side = Side.all[team]
@@ -129,8 +244,8 @@ fn Model.expect_same(self, book: Scorebook) {
     expect game.next_server(side) == squad.spots[if team == @serving { 0 } else { 1 }].player()
 
     var subs = List<(Int, Int)>(), libero_swaps = List<(Int, Int)>()
-    for incoming in 1..=12 {
-      for outgoing in 1..=12 {
+    for incoming in 0..shirt_count {
+      for outgoing in 0..shirt_count {
         if squad.may_sub(@rules, incoming, outgoing) { subs.push((incoming, outgoing)) }
         if squad.may_libero(@rules, incoming, outgoing, team == @serving) {
           libero_swaps.push((incoming, outgoing))
@@ -156,8 +271,6 @@ fn Rules.heading(self) -> Text {
     timeouts {@timeouts}
     pairs {if @is_strict { "strict" } else { "open" }}
     libero-serves {if @libero_serves { "yes" } else { "no" }}
-    team Hawks 1 2 3 4 5 6 7 8 9 10 11
-    team Owls 1 2 3 4 5 6 7 8 9 10 11
     """
 }
 
@@ -168,39 +281,19 @@ fn Reader.accepts(edit self, line: Str) -> Bool {
   true
 }
 
-// Returns the final score.
-fn play_set(edit reader: Reader, rules: Rules, points: Int, edit rng: random.Rng) -> (Int, Int) {
-  var model = Model { rules, squads: [], serving: rng.below(2) }
-  for name in names {
-    var players = [1, 2, 3, 4, 5, 6, 7, 8, 9]
-    rng.shuffle(edit players)
-    reader.read_line("lineup {name} {players[..6].map(each => "{each}").join(" ")} libero 10 11")
-    model.squads.push(Squad { spots: players[..6].map(each => Spot { history: [each] }) })
+test "a match agrees with a plain model after every line" (rules: Rules, seed: u64) {
+  var rng = random.new(seed), reader = Reader.new()
+  var model = Model.new(rules, edit rng)
+  for line in rules.heading().lines() { reader.read_line(line) }
+  for team, squad in model.squads {
+    reader.read_line("team {names[team]} {spaced(squad.roster)}")
   }
 
-  reader.read_line("serve {names[model.serving]}")
-  while not model.is_over(points) {
-    model.expect_same(reader.opened())
+  var lines_after_match = 0
+  while lines_after_match < 10 {
     (line, is_legal) = model.step(edit rng)
     expect (line, reader.accepts(line)) == (line, is_legal)
+    model.expect_same(reader.opened())
+    if model.is_match_over() { lines_after_match += 1 }
   }
-
-  (model.squads[0].score, model.squads[1].score)
-}
-
-test "a match agrees with a plain model after every line" (rules: Rules, seed: u64) {
-  var rng = random.new(seed), reader = Reader.new(), scores = List<(Int, Int)>(), lead = 0
-  for line in rules.heading().lines() { reader.read_line(line) }
-  for index in 0..rules.set_count {
-    expect reader.opened().outcome() is none
-    score = play_set(edit reader, rules, rules.points + index, edit rng)
-    scores.push(score)
-    lead += (score.0 - score.1).sign()
-    if not rules.plays_all and lead.abs() > rules.set_count - scores.size { break }
-  }
-
-  book = reader.opened()
-  expect book.finished_sets.map(score => (Int(score.home), Int(score.away))) == scores
-  expect book.outcome()
-    == if lead > 0 { :won(:home) } else if lead < 0 { :won(:away) } else { :drawn }
 }
