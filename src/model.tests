@@ -1,7 +1,11 @@
-// Plays random matches through the notation, beside a plain model that shares none of its code.
+// Plays random matches through the notation, the report and the command, beside a plain model that
+// shares none of their code.
 import random
+import server/scenarios { CommandResult, run_command }
 import ./court { Swap }
+import ./main
 import ./notation { Reader }
+import ./report
 import ./scorebook { Scorebook }
 import ./sides { Side }
 
@@ -29,14 +33,16 @@ data Squad {
   spots: List<Spot>,
   score: Int = 0,
   timeouts: Int = 0,
-  just_lost_libero: Bool = false,
+  subs_made: List<Text> = [],
+  just_lost_libero: Int? = none,
 }
 
-// Each team has its own few of the shirts below this, so some are on both rosters and some on none.
-const shirt_count = 14
+// Each team has its own few of these, so some are on both rosters, and some on neither.
+const shirts: List<Int> = List.filled_by(14, shirt => Int(shirt))
 const names = ["Hawks", "Owls"]
 
-fn Spot.player(self) -> Int { @libero else @history[@history.size - 1] }
+fn Spot.holder(self) -> Int { @history[@history.size - 1] }
+fn Spot.player(self) -> Int { @libero else @holder() }
 
 // The lineup is six starters, and then the liberos.
 fn Squad.new(roster: [Int], lineup: [Int]) -> Squad {
@@ -61,12 +67,12 @@ fn Squad.may_libero(self, rules: Rules, incoming: Int, outgoing: Int, is_serving
 }
 
 fn Squad.may_clear_libero(self) -> Bool {
-  @just_lost_libero or @spots.any(spot => spot.libero is not none)
+  @just_lost_libero is not none or @spots.any(spot => spot.libero is not none)
 }
 
 fn Squad.clear_libero(edit self) {
   for edit spot in @spots { spot.libero = none }
-  @just_lost_libero = false
+  @just_lost_libero = none
 }
 
 data Model {
@@ -79,18 +85,18 @@ data Model {
 }
 
 fn Model.new(rules: Rules, edit rng: random.Rng) -> Model {
-  var squads = List<Squad>(), shirts = List.filled_by(shirt_count, shirt => Int(shirt))
+  var squads = List<Squad>(), pile = copy shirts
   for _ in names {
-    rng.shuffle(edit shirts)
+    rng.shuffle(edit pile)
     size = 6 + max(rng.below(7), rng.below(7))  // Most teams have a bench.
-    squads.push(Squad.new(shirts[..size], shirts[..6]))
+    squads.push(Squad.new(pile[..size], pile[..6]))
   }
 
   Model { rules, squads }
 }
 
 fn Model.rally(edit self, winner: Int) {
-  for edit squad in @squads { squad.just_lost_libero = false }
+  for edit squad in @squads { squad.just_lost_libero = none }
   edit server = @squads[@serving].spots[0]
   if server.libero is not none { server.libero_has_served = true }
   edit squad = @squads[winner]
@@ -98,12 +104,12 @@ fn Model.rally(edit self, winner: Int) {
   if winner == @serving { return }
   @serving = winner
   squad.spots = squad.spots[1..] + squad.spots[..1]
-  if squad.spots[3].libero.take() is not none { squad.just_lost_libero = true }
+  squad.just_lost_libero = squad.spots[3].libero.take()
 }
 
 // Usually one of the likely players, and sometimes any shirt at all.
 fn pick(likely: [Int], edit rng: random.Rng) -> Int {
-  if likely.is_empty() or rng.below(6) == 0 { return rng.below(shirt_count) }
+  if likely.is_empty() or rng.below(6) == 0 { return rng.below(shirts.size) }
   likely[rng.below(likely.size)]
 }
 
@@ -149,11 +155,15 @@ fn Model.try_play(edit self, edit rng: random.Rng) -> (Text, Bool) {
   }
 
   is_legal = squad.may_sub(@rules, incoming, outgoing)
-  if is_legal and position is some(index) { squad.spots[index].history.push(incoming) }
+  if is_legal and position is some(index) {
+    squad.spots[index].history.push(incoming)
+    squad.subs_made.push("{incoming} for {outgoing}")
+  }
+
   ("sub {names[team]} {incoming} for {outgoing}", is_legal)
 }
 
-fn spaced(shirts: [Int]) -> Text { shirts.map(shirt => "{shirt}").join(" ") }
+fn spaced(players: [Int]) -> Text { players.map(player => "{player}").join(" ") }
 
 fn Model.try_lineup(edit self, edit rng: random.Rng) -> (Text, Bool) {
   team = rng.below(2)
@@ -161,7 +171,7 @@ fn Model.try_lineup(edit self, edit rng: random.Rng) -> (Text, Bool) {
   var lineup = copy roster
   rng.shuffle(edit lineup)
   lineup.truncate(6 + rng.below(4))
-  if rng.below(3) == 0 { lineup[rng.below(lineup.size)] = rng.below(shirt_count) }
+  if rng.below(3) == 0 { lineup[rng.below(lineup.size)] = rng.below(shirts.size) }
 
   is_legal = @is_between_sets()
     and lineup.all(player => roster.has(player) and lineup.count(each => each == player) == 1)
@@ -244,8 +254,8 @@ fn Model.expect_same(self, book: Scorebook) {
     expect game.next_server(side) == squad.spots[if team == @serving { 0 } else { 1 }].player()
 
     var subs = List<(Int, Int)>(), libero_swaps = List<(Int, Int)>()
-    for incoming in 0..shirt_count {
-      for outgoing in 0..shirt_count {
+    for incoming in shirts {
+      for outgoing in shirts {
         if squad.may_sub(@rules, incoming, outgoing) { subs.push((incoming, outgoing)) }
         if squad.may_libero(@rules, incoming, outgoing, team == @serving) {
           libero_swaps.push((incoming, outgoing))
@@ -256,6 +266,103 @@ fn Model.expect_same(self, book: Scorebook) {
     expect as_pairs(game.allowed_substitutions(side)) == subs
     expect as_pairs(game.allowed_libero_swaps(side)) == libero_swaps
   }
+}
+
+// What the scorer should see.
+fn Model.page(self) -> Text {
+  home_sets = @scores.count(score => score.0 > score.1)
+  var page = "Sets: Hawks {home_sets}, Owls {@scores.size - home_sets}\n"
+  for at, score in @scores { page.add("Set {at + 1}: Hawks {score.0}, Owls {score.1}\n") }
+  if @is_match_over() {
+    if @lead() == 0 { return page + "Match drawn\n" }
+    return page + "Match won by {if @lead() > 0 { "Hawks" } else { "Owls" }}\n"
+  }
+
+  page.add("Set {@scores.size + 1}")
+  if not @is_playing {
+    return page + " is waiting for {awaited(@lineups[0].is_empty(), @lineups[1].is_empty())}\n"
+  }
+
+  page.add(": Hawks {@squads[0].score}, Owls {@squads[1].score} (playing to {@points()}")
+  if @rules.cap_above is some(extra) { page.add(", capped at {@points() + extra}") }
+  page.add(")\nNext server: {names[@serving]} {@squads[@serving].spots[0].player()}\n")
+  for team, squad in @squads {
+    is_serving = team == @serving
+    role = if is_serving { "serving" } else { "receiving, then {squad.spots[1].player()} serves" }
+    page.add("\n{names[team]}, {role}\n")
+    for line in squad.court_lines() + squad.change_lines(@rules, is_serving) {
+      page.add("  {line}\n")
+    }
+  }
+
+  page
+}
+
+table awaited(is_home_late: Bool, is_away_late: Bool) -> Str {
+  true  | true  => "a lineup from Hawks and Owls"
+  true  | false => "a lineup from Hawks"
+  false | true  => "a lineup from Owls"
+  false | false => "the first serve"
+}
+
+fn Squad.court_lines(self) -> List<Text> {
+  cells = @spots.map(spot => {
+    "{spot.player()}".pad_start(2) + if spot.libero is none { " " } else { "L" }
+  })
+
+  var lines: List<Text> = [
+    "+----- net -----+",
+    "| {cells[3]}  {cells[2]}  {cells[1]} |",
+    "| {cells[4]}  {cells[5]}  {cells[0]} |",
+    "+---------------+",
+  ]
+
+  for spot in @spots {
+    if spot.libero is some(libero) { lines.push("Libero {libero} is in for {spot.holder()}") }
+  }
+
+  if @just_lost_libero is some(libero) { lines.push("Libero {libero} has just rotated off") }
+  for spot in @spots {
+    if spot.libero_has_served {
+      lines.push("A libero may now serve only for {spot.holder()}")
+    }
+  }
+
+  lines
+}
+
+fn Squad.change_lines(self, rules: Rules, is_serving: Bool) -> List<Text> {
+  subs_left = rules.substitutions.map(limit => "{limit - @subs_made.size}") else "no limit"
+  var lines: List<Text> = [
+    "Timeouts left: {rules.timeouts - @timeouts}",
+    "Substitutions left: {subs_left}",
+  ]
+
+  if not @subs_made.is_empty() { lines.push("Substitutions made: {@subs_made.join(", ")}") }
+  var changes = offer_lines("sub", (incoming, outgoing) => @may_sub(rules, incoming, outgoing))
+    + offer_lines(
+      "libero",
+      (incoming, outgoing) => @may_libero(rules, incoming, outgoing, is_serving),
+    )
+  if @may_clear_libero() { changes.push("  libero out") }
+  lines.push(if changes.is_empty() { "Changes allowed: none" } else { "Changes allowed:" })
+  lines + changes
+}
+
+fn offer_lines(action: Str, is_legal: fn(Int, Int) -> Bool) -> List<Text> {
+  var lines = List<Text>()
+  for incoming in shirts {
+    choices = shirts.filter(outgoing => is_legal(incoming, outgoing))
+    var line = "  {action} {incoming}"
+    for at, outgoing in choices {
+      link = if at == 0 { " for" } else if at == choices.size - 1 { " or" } else { "," }
+      line.add("{link} {outgoing}")
+    }
+
+    if not choices.is_empty() { lines.push(line) }
+  }
+
+  lines
 }
 
 fn Rules.heading(self) -> Text {
@@ -274,6 +381,11 @@ fn Rules.heading(self) -> Text {
     """
 }
 
+fn Model.heading(self) -> Text {
+  teams = "team Hawks {spaced(@squads[0].roster)}\nteam Owls {spaced(@squads[1].roster)}\n"
+  "{@rules.heading()}\n{teams}"
+}
+
 fn Reader.opened(self) -> read Scorebook { @book else panic("both teams are listed") }
 
 fn Reader.accepts(edit self, line: Str) -> Bool {
@@ -284,16 +396,38 @@ fn Reader.accepts(edit self, line: Str) -> Bool {
 test "a match agrees with a plain model after every line" (rules: Rules, seed: u64) {
   var rng = random.new(seed), reader = Reader.new()
   var model = Model.new(rules, edit rng)
-  for line in rules.heading().lines() { reader.read_line(line) }
-  for team, squad in model.squads {
-    reader.read_line("team {names[team]} {spaced(squad.roster)}")
-  }
+  for line in model.heading().lines() { reader.read_line(line) }
 
   var lines_after_match = 0
   while lines_after_match < 10 {
     (line, is_legal) = model.step(edit rng)
     expect (line, reader.accepts(line)) == (line, is_legal)
     model.expect_same(reader.opened())
+    expect report.show(reader.opened()) == model.page()
     if model.is_match_over() { lines_after_match += 1 }
   }
+}
+
+test "the command prints the model's page, and stops at a bad line" (
+  rules: Rules,
+  seed: u64,
+  steps: u8,
+) with scenarios {
+  var rng = random.new(seed)
+  var model = Model.new(rules, edit rng)
+  var input = model.heading(), bad_line = "", taken = 0
+  while bad_line.is_empty() {
+    (line, is_legal) = model.step(edit rng)
+    if is_legal { input.add("{line}\n") } else if taken >= steps { bad_line = line }
+    taken += 1
+  }
+
+  scenarios.run(main.main, autostart: false, () => {
+    expect run_command("", input: input) == CommandResult { stdout: model.page() }
+
+    number = input.lines().size + 1
+    run = run_command("", input: "{input}{bad_line}\nrally Hawks\n")
+    expect run.exit_code == 1 and run.stdout == "Before line {number}:\n{model.page()}"
+    expect run.stderr.starts_with("scorebook: line {number}: ")
+  })
 }
