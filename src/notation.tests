@@ -102,3 +102,43 @@ test "a lineup has exactly six starters" {
   expect complaint(teams, "lineup Hawks {players}")
     == `expected a line like "lineup Hawks 1 2 3 4 5 6 libero 9"`
 }
+
+test "an entry at the wrong time is explained" {
+  expect complaint(teams, "rally Owls")
+    == "no set is being played: each starts with both lineups and the first serve"
+  expect complaint(teams, "serve Owls")
+    == "both teams need a lineup for this set before its first serve"
+  expect complaint(started, "serve Owls") == "the set is still being played"
+  expect complaint("sets 1/1\n{started}rally Owls", "rally Owls") == "the match is over"
+  expect complaint("timeouts 0\n{started}", "timeout Owls")
+    == "the team has no timeouts left in this set"
+}
+
+test "a refused substitution names the right players" {
+  text = "pairs strict\n{started}sub Hawks 7 for 3\nlibero Hawks 9 for 6\n"
+  expect complaint(text, "sub Hawks 11 for 1") == "11 isn't on the team's roster"
+  expect complaint(text, "sub Hawks 3 for 11") == "11 isn't on court"
+  expect complaint(text, "sub Hawks 2 for 1") == "2 is already on court"
+  expect complaint(text, "sub Hawks 8 for 1") == "8 is a libero, and can't be in a substitution"
+  expect complaint(text, "sub Hawks 3 for 6") == "the libero is in for 6, and has to go out first"
+  expect complaint(text, "sub Hawks 3 for 1")
+    == "3 may only return to her original place in the order, which 7 holds"
+  expect complaint(text.replace("libero 8 9", "libero 9"), "sub Hawks 8 for 7")
+    == "only 3 may come in for 7"
+  expect complaint(text + "sub Hawks 3 for 7", "sub Hawks 7 for 3")
+    == "3 has been out and come back, which ends her pair"
+  expect complaint("substitutions 1\n{text}", "sub Hawks 3 for 7")
+    == "the team has no substitutions left in this set"
+}
+
+test "a refused libero entry names the right players" {
+  expect complaint(started, "libero Hawks 7 for 6") == "7 isn't a libero in this set"
+  expect complaint(started, "libero Hawks out") == "the team has no libero on court"
+
+  serving = started + "rally Hawks\n"
+  expect complaint("libero-serves no\n{serving}", "libero Hawks 9 for 2")
+    == "a libero may not serve in this league"
+  has_served = serving + "libero Hawks 9 for 2\nrally Owls\nrally Hawks"
+  expect complaint(has_served, "libero Hawks 9 for 3")
+    == "in this set a libero may only serve in the place that 2 holds"
+}
