@@ -249,6 +249,7 @@ pub spec fn Court.fits_strict_pair(self, swap: Swap) -> Bool {
 }
 
 // Each substitution was of a starter and a substitute, and nobody has come in or gone out twice.
+// So a starter who has come back still holds her place.
 pub spec fn Court.has_strict_pairs(self) -> Bool {
   every at, swap in @substitutions {
     @lineup.starters.has(swap.incoming) != @lineup.starters.has(swap.outgoing)
