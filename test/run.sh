@@ -31,6 +31,15 @@ expect_text err 'line 18: 3 may only return to her original place in the order, 
 expect_exit 2 "$PROGRAM" missing
 expect_text err 'no such file or folder'
 
+expect_exit 2 "$PROGRAM" --bogus
+expect_text err 'unknown option --bogus'
+
+# Not every system has this device.
+if [ -c /dev/full ]; then
+  expect_exit 3 sh -c '"$0" "$1" > /dev/full' "$PROGRAM" "$example"
+  expect_text err 'the output is incomplete'
+fi
+
 # Nothing limits a set's length, so this one has a million rallies and 100,000 substitutions.
 {
   echo 'substitutions unlimited'
