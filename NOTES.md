@@ -35,4 +35,5 @@
 - A penalty point is entered as a rally.
 - Words and team names may be in any case. Shirt numbers are whole numbers, so 0 and 00 are the same
   player. Both teams may use the same numbers.
+- Words are separated by spaces or tabs. A no-break space counts as part of a word.
 - A setting may be given only once.

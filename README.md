@@ -126,20 +126,43 @@ test "keeping a scorebook from code" {
 
 ## What's proved, and what's tested
 These are proved of the library, for every league and every series of entries:
+- Between sets, a lineup is accepted exactly when it has six different starters from the team's own
+  roster, and any liberos from the rest. A second one replaces the first. A first serve is accepted
+  exactly when both teams have handed one in for that set.
+- The set then starts at 0 to 0, with the side named serving, each team standing as its lineup says,
+  and no places, substitutions, timeouts or libero carried over.
 - Each team always has six different players from its roster on court.
 - A team rotates, one position clockwise, exactly when it wins back the serve. The player named as
   its next server is the one who then stands at position 1.
 - A player keeps one place in the order for the whole set, and returns only to that place.
+- Under strict pairs, every substitution is of a starter and her one substitute, and nobody comes in
+  twice or goes out twice.
 - A libero is never in the front row. She serves only if the league allows it, and from one place.
-- Every substitution and timeout is counted, and no team goes over the league's limits. A team may
-  take all its timeouts. A legal libero swap is accepted, and so is a legal substitution under open
-  pairs.
-- The substitutions and libero swaps listed as allowed are exactly those that would be accepted. An
+- Every substitution and timeout is counted, and no team goes over the league's limits.
+- During a set, a timeout, a libero swap or a substitution, under open or strict pairs, is accepted
+  exactly when it's legal. `libero out` is accepted exactly when a libero is on court or has just
+  rotated off.
+- The lists of allowed substitutions and libero swaps hold exactly those that would be accepted. An
   entry that's refused changes nothing.
 - A rally gives its winner one point and the serve. A set ends exactly when its length, a lead of two
-  and its cap say so, and no team wins the match while the other could still catch up.
+  and its cap say so, and counts for the team that won its last rally.
+- A match ends after its last set, or as soon as it's decided unless the league plays all its sets.
+  The team with more sets wins, it's drawn only if they're level, and nothing is accepted after it.
 
-These are only tested, by examples and by random matches against a separate, plain model: the extra
-rules of strict pairs, that each set starts from the rosters, lineups and serve that were entered,
-that the match ends as soon as it's decided, and reading the text. The printed report and the exit
-codes are tested by examples.
+The proofs stop short of most of the text:
+- **Reading.** It's proved that a line that fails changes nothing, and that no line changes an open
+  book's league or teams, or undoes a finished set. That a line is read as the setting, team or entry
+  that it names is only tested.
+- **The report.** It's proved that a team's allowed changes include `libero out` exactly when that
+  would be accepted, and that grouping the other changes by player drops none and adds none. Turning
+  the scores, courts, servers and changes into the printed page is only tested.
+
+Both are tested by examples, and by random matches against a separate, plain model. Those have random
+rosters and up to three liberos a team, and try every kind of entry, legal or not, before, during and
+after each set. The whole report is compared with the model's after every line, and so is what the
+command prints at a random point. The reason that's given for a refusal is tested by examples, as are
+the exit codes.
+
+The claims speak of a court through `Court.player_at`, and of a side through `Both.of`, so read those
+as part of them. A caller who builds a `Game` without a `Scorebook` has to give it unplayed courts,
+which is checked at run time.
