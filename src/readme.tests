@@ -1,8 +1,5 @@
-// The example of the library in README.md.
-import ./court { Lineup, Swap }
-import ./league { League }
-import ./scorebook { Scorebook, Team }
-import ./sides { Both }
+// The example of the library in README.md. Importing it by name shows only what its users can see.
+import volleyball { Both, League, Lineup, Scorebook, Swap, Team }
 
 test "keeping a scorebook from code" {
   hawks = Team { name: "Hawks", roster: Set.of([1, 2, 3, 4, 5, 6, 7]) }
