@@ -2,12 +2,8 @@
 // shares none of their code.
 import random
 import server/scenarios { CommandResult, run_command }
-import ./court { Swap }
+import volleyball { Reader, Scorebook, Side, Swap }
 import ./main
-import ./notation { Reader }
-import ./report
-import ./scorebook { Scorebook }
-import ./sides { Side }
 
 type SetPoints = Int where 1 <= it <= 15
 type Limit = Int where 0 <= it <= 8
@@ -386,10 +382,10 @@ fn Model.heading(self) -> Text {
   "{@rules.heading()}\n{teams}"
 }
 
-fn Reader.opened(self) -> read Scorebook { @book else panic("both teams are listed") }
+fn book_of(reader: Reader) -> read Scorebook { reader.book else panic("both teams are listed") }
 
-fn Reader.accepts(edit self, line: Str) -> Bool {
-  @read_line(line) catch _ { return false }
+fn accepts(edit reader: Reader, line: Str) -> Bool {
+  reader.read_line(line) catch _ { return false }
   true
 }
 
@@ -401,9 +397,9 @@ test "a match agrees with a plain model after every line" (rules: Rules, seed: u
   var lines_after_match = 0
   while lines_after_match < 10 {
     (line, is_legal) = model.step(edit rng)
-    expect (line, reader.accepts(line)) == (line, is_legal)
-    model.expect_same(reader.opened())
-    expect report.show(reader.opened()) == model.page()
+    expect (line, accepts(edit reader, line)) == (line, is_legal)
+    model.expect_same(book_of(reader))
+    expect volleyball.show(book_of(reader)) == model.page()
     if model.is_match_over() { lines_after_match += 1 }
   }
 }
