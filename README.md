@@ -98,14 +98,14 @@ When a rotation would take the libero to the front row, she leaves without an en
 she replaced returns. NOTES.md has the finer rules.
 
 ## The library
-Start from `Scorebook` in src/scorebook.stet. Its `record` takes one entry, or fails with a `Refusal`
-that says why not. src/notation.stet reads the text above, and src/report.stet writes the report.
+Add it to another Stet project with `stet add DIR club/volleyball`, where DIR is this folder and
+`club` is any scope that you choose. volleyball.stet lists what it offers.
+
+Start from `Scorebook`. Its `record` takes one entry, or fails with a `Refusal` that says why not.
+`Reader` reads the text above, and `show` writes the report.
 
 ```stet
-import ./court { Lineup, Swap }
-import ./league { League }
-import ./scorebook { Scorebook, Team }
-import ./sides { Both }
+import club/volleyball { Both, League, Lineup, Scorebook, Swap, Team }
 
 test "keeping a scorebook from code" {
   hawks = Team { name: "Hawks", roster: Set.of([1, 2, 3, 4, 5, 6, 7]) }

@@ -111,7 +111,7 @@ pub spec fn starts_from(court: Court, roster: Set<Player>, lineup: Lineup) -> Bo
     and court.libero_serving_place is none
 }
 
-pub fn Court.new(roster: Set<Player>, lineup: Lineup) -> Court {
+pub fn Court.new(roster: Set<Player>, lineup: Lineup) -> Court fails Refusal {
   claim succeeds == is_valid_lineup(roster, lineup)
   claim if succeeds { starts_from(result, roster, lineup) }
 

@@ -1,8 +1,8 @@
 // Plays random matches through the notation, the report and the command, beside a plain model that
 // shares none of their code.
 import random
-import server/scenarios { CommandResult, run_command }
 import volleyball { Reader, Scorebook, Side, Swap }
+import server/scenarios { CommandResult, run_command }
 import ./main
 
 type SetPoints = Int where 1 <= it <= 15
