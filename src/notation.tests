@@ -142,3 +142,11 @@ test "a refused libero entry names the right players" {
   expect complaint(has_served, "libero Hawks 9 for 3")
     == "in this set a libero may only serve in the place that 2 holds"
 }
+
+test "any kind of space separates words, as in text from a phone or a web page" {
+  space = each("\u{a0}", "\u{2009}", "\u{202f}", "\u{3000}")
+  expect reader_of("team Hawks{space}1 2 3 4 5 6 7") == reader_of("team Hawks 1 2 3 4 5 6 7")
+
+  text = "sets 25 15\n{started} \n #A comment\nsub Hawks 7 for 3 \nrally Hawks # Another one"
+  expect reader_of(text.replace(" ", space)) == reader_of(text)
+}
