@@ -35,5 +35,5 @@
 - A penalty point is entered as a rally.
 - Words and team names may be in any case. Shirt numbers are whole numbers, so 0 and 00 are the same
   player. Both teams may use the same numbers.
-- Words are separated by spaces or tabs. A no-break space counts as part of a word.
+- Words are separated by tabs or any kind of space, including a no-break space.
 - A setting may be given only once.

@@ -103,8 +103,8 @@ pub fn Reader.read_line(edit self, line: Str) fails Mistake | Refusal {
 // After a line's first word, only a # by itself starts a comment. Otherwise a player who was
 // written as #7 would be dropped in silence.
 fn without_comment(line: Str) -> List<Str> {
-  if line.trim_start().starts_with("#") { return [] }
-  var words = line.words().list()
+  if unicode.trim(line).starts_with("#") { return [] }
+  var words = unicode.words(line)
   if words.find("#") is some(at) { words.truncate(at) }
   words
 }
