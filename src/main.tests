@@ -73,3 +73,13 @@ test "a damaged scorebook is shown or refused" (position: u16, new_byte: u8?) wi
     }
   })
 }
+
+test "a comment that ends with a lone CR doesn't swallow the next line" with scenarios {
+  with_tool(() => {
+    expect run_command("", input: teams + "# Set 1\rlineup Owls 1 2 3 4 5 6\n") == CommandResult {
+      exit_code: 1,
+      stdout: "Before line 3:\n" + waiting,
+      stderr: "scorebook: line 3: this is several lines in one: end each with a plain line break\n",
+    }
+  })
+}
