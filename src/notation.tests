@@ -150,3 +150,21 @@ test "any kind of space separates words, as in text from a phone or a web page" 
   text = "sets 25 15\n{started} \n #A comment\nsub Hawks 7 for 3 \nrally Hawks # Another one"
   expect reader_of(text.replace(" ", space)) == reader_of(text)
 }
+
+// Everything that Unicode says must end a line.
+fn line_end() -> Str {
+  each("\n", "\r\n", "\r", "\u{b}", "\u{c}", "\u{85}", "\u{2028}", "\u{2029}")
+}
+
+test "two lines are never read as one, whatever ends the first" {
+  first = each("# A comment", "#", "rally Hawks # A comment", "rally Hawks", "rally")
+  second = each("rally Owls", "  sub Hawks 7 for 3", "Owls")
+  expect complaint(started, "{first}{line_end()}{second}").starts_with("this is several lines")
+}
+
+test "a line may have a line break before or after it" {
+  line = each("", "# A comment", "rally Hawks", "rally Hawks # A comment")
+  var reader = reader_of(started)
+  reader.read_line("{line_end()}{line}{line_end()}")
+  expect reader == reader_of(started + line)
+}
