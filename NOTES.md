@@ -36,4 +36,5 @@
 - Words and team names may be in any case. Shirt numbers are whole numbers, so 0 and 00 are the same
   player. Both teams may use the same numbers.
 - Words are separated by tabs or any kind of space, including a no-break space.
+- A line ends with LF or CR LF. One that has another kind of line break inside it is refused.
 - A setting may be given only once.

@@ -26,6 +26,7 @@ pub table Action | example: Str {
 
 // A line that can't be understood. One that's understood but breaks a rule is a Refusal.
 pub type Mistake =
+  | several_lines
   | unknown_word(Text)
   | malformed(example: Text)
   | not_a_number(Text)
@@ -40,6 +41,7 @@ pub type Mistake =
 pub Mistake is Shown {
   fn text(self) -> Text {
     match self {
+      :several_lines => "this is several lines in one: end each with a plain line break"
       :unknown_word(word) => "a line can't begin with \"{word}\""
       :malformed(example) => "expected a line like \"{example}\""
       :not_a_number(word) => "expected a whole number, but found \"{word}\""
@@ -85,6 +87,9 @@ pub fn Reader.read_line(edit self, line: Str) fails Mistake | Refusal {
       and before.finished_sets.is_prefix_of(after.finished_sets)
   }
 
+  // The scorer may see several lines here, and a comment on one would hide all those after it.
+  if unicode.trim(line).chars.any(is_line_break) { fail Mistake.several_lines }
+
   words = without_comment(line)
   first = (words.first() else return).lower_ascii()
   rest = words[1..]
@@ -98,6 +103,10 @@ pub fn Reader.read_line(edit self, line: Str) fails Mistake | Refusal {
     entry = parse_entry(action, rest, book.teams)
     book.record(entry)
   }
+}
+
+fn is_line_break(char: Char) -> Bool {
+  char is '\n' | '\u{b}' | '\u{c}' | '\r' | '\u{85}' | '\u{2028}' | '\u{2029}'
 }
 
 // After a line's first word, only a # by itself starts a comment. Otherwise a player who was
