@@ -142,6 +142,11 @@ pub fn Scorebook.record(edit self, entry: Entry) fails Refusal {
       and identical(@latest_set, old @latest_set)
   }
 
+  // No play leaves a lineup behind, not even a set's last rally.
+  claim if succeeds and entry is :play(_) {
+    every side: Side { @next_lineup(side) is none }
+  }
+
   claim if succeeds and entry is :first_serve(side) {
     @set_in_play() is some(game) and game.serving == side and is_new_set(old self, game)
   }
