@@ -87,6 +87,11 @@ pub fn Reader.read_line(edit self, line: Str) fails Mistake | Refusal {
       and before.finished_sets.is_prefix_of(after.finished_sets)
   }
 
+  // An entry that's read goes to the book just once, and if the book refuses it, the line fails.
+  claim after parse_entry returned entry { Scorebook.record(entry: entry) called }
+  claim Scorebook.record.calls.size <= 1
+  claim if succeeds { Scorebook.record never failed }
+
   // The scorer may see several lines here, and a comment on one would hide all those after it.
   if unicode.trim(line).chars.any(is_line_break) { fail Mistake.several_lines }
 
