@@ -10,6 +10,10 @@
   for one substitute, and comes back once.
 - **What about injuries?** Rule books allow an exceptional substitution that ignores the limit and
   the order. The spec allows no exception, so the scorebook refuses it.
+- **Does a penalty point need an entry of its own?** It's entered as a rally. So if a libero is about
+  to serve, it fixes her serving place although she never served.
+- **May a team have both a 0 and a 00?** Shirt numbers are whole numbers, so those are the same
+  player, shown as 0, and a roster with both is refused. The alternative is to keep them as written.
 
 ## Rules that must always hold
 1. Each team always has six different players on court.
@@ -32,9 +36,7 @@
 - The first serve isn't checked against the previous set's, since leagues differ on when to toss.
 - A second lineup before a set's first serve replaces the first.
 - A match with an even number of sets can be drawn. Nothing is accepted after the match is over.
-- A penalty point is entered as a rally.
-- Words and team names may be in any case. Shirt numbers are whole numbers, so 0 and 00 are the same
-  player. Both teams may use the same numbers.
+- Words and team names may be in any case. Both teams may use the same numbers.
 - Words are separated by tabs or any kind of space, including a no-break space.
 - A line ends with LF or CR LF. One that has another kind of line break inside it is refused.
 - A setting may be given only once.

@@ -62,7 +62,7 @@ no file, the command reads standard input.
 
 It stops at the first line that's wrong, says why, shows the match as it stood before that line, and
 exits with 1. It exits with 2 for a wrong option or a file that can't be read, and with 3 if the
-output can't be written.
+report can't be written. A closed pipe ends it quietly with 141.
 
 ## Writing a scorebook
 The league's settings come first, and all are optional. Limits are for each team in each set.
@@ -151,8 +151,9 @@ These are proved of the library, for every league and every series of entries:
 
 The proofs stop short of most of the text:
 - **Reading.** It's proved that a line that fails changes nothing, and that no line changes an open
-  book's league or teams, or undoes a finished set. That a line is read as the setting, team or entry
-  that it names is only tested.
+  book's league or teams, or undoes a finished set. An entry that's read goes to the book just once,
+  and the line fails if the book refuses it. That a line is read as the setting, team or entry that
+  it names, and isn't skipped as a comment, is only tested.
 - **The report.** It's proved that a team's allowed changes include `libero out` exactly when that
   would be accepted, and that grouping the other changes by player drops none and adds none. Turning
   the scores, courts, servers and changes into the printed page is only tested.
@@ -165,4 +166,5 @@ the exit codes.
 
 The claims speak of a court through `Court.player_at`, and of a side through `Both.of`, so read those
 as part of them. A caller who builds a `Game` without a `Scorebook` has to give it unplayed courts,
-which is checked at run time.
+which is checked at run time. One who changes a `Court` without a `Game` has to tell it the league,
+who served and who won, and nothing checks those.
