@@ -97,6 +97,11 @@ serves, so its first server is the second number in its lineup.
 When a rotation would take the libero to the front row, she leaves without an entry, and the player
 she replaced returns. NOTES.md has the finer rules.
 
+## Limits
+- A penalty point is entered and shown as a rally. So if a libero is about to serve, it fixes her
+  serving place although she never served.
+- 0 and 00 are one player, shown as 0. A roster with both is refused.
+
 ## The library
 Add it to another Stet project with `stet add DIR club/volleyball`, where DIR is this folder and
 `club` is any scope that you choose. volleyball.stet lists what it offers.
