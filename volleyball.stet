@@ -19,6 +19,7 @@ import ./src/sides
 pub type Scorebook = scorebook.Scorebook
 pub type Team = scorebook.Team
 pub type Entry = scorebook.Entry
+pub type SetLog = scorebook.SetLog
 pub type Outcome = scorebook.Outcome
 pub type Refusal = refusal.Refusal
 pub type Side = sides.Side

@@ -14,11 +14,15 @@ pub type Entry =
 
 pub type Outcome = won(Side) | drawn
 
+// All that was accepted for one set, which is enough to play it again.
+pub data SetLog { lineups: Both<Lineup>, served_first: Side, plays: List<Play> = [] }
+
 pub type Scorebook {
   pub readonly league: League,
   pub readonly teams: Both<Team>,
   pub readonly finished_sets: List<Both<Size>> = [],  // their scores
   pub readonly latest_set: Game? = none,              // This stays until the next set starts.
+  pub readonly logs: List<SetLog> = [],               // one for each set that has started
   next_courts: Both<Court?> = Both { home: none, away: none },
 }
   claim every side: Side {
@@ -194,11 +198,32 @@ fn Scorebook.start_set(edit self, serving: Side) fails Refusal {
   home = @next_courts.home else fail :lineup_missing
   away = @next_courts.away else fail :lineup_missing
   @latest_set = Game.new(@league, @league.sets[@finished_sets.size], Both { home, away }, serving)
+  @logs.push(SetLog {
+    lineups: Both { home: home.lineup, away: away.lineup },
+    served_first: serving,
+  })
+
   @next_courts = Both { home: none, away: none }
 }
 
 fn Scorebook.record_play(edit self, play: Play) fails Refusal {
   edit game = @latest_set else fail :no_set_in_play
   game.record(play)
+  @logs[@logs.size - 1].plays.push(play)
   if game.winner() is not none { @finished_sets.push(game.score) }
+}
+
+// A set as it stood at its first serve. Recording its log's plays takes it through the set again.
+pub fn Scorebook.start_of_set(self, index: Size) -> Game {
+  require index < @logs.size
+
+  log = @logs[index]
+  courts = Both { home: @starting_court(log, :home), away: @starting_court(log, :away) }
+  Game.new(@league, @league.sets[index], courts, log.served_first)
+}
+
+fn Scorebook.starting_court(self, log: SetLog, side: Side) -> Court {
+  Court.new(@teams.of(side).roster, log.lineups.of(side)) catch _ {
+    panic("a lineup is only logged once it's accepted")
+  }
 }

@@ -103,3 +103,22 @@ test "a second lineup replaces the first, unless it's refused" {
   expect game.courts.home.players() == [1, 2, 3, 4, 5, 6]
   expect game.courts.away.players() == [7, 6, 5, 1, 3, 2]
 }
+
+test "a set's log has its last lineups and its accepted plays, and leads to the same set" {
+  var book = book_of([2, 25, 15])
+  book.play_sets([:home])
+  for side in Side.all { book.record(plain_lineup(side)) }
+  book.record(:lineup(:away, Lineup { starters: [7, 6, 5, 4, 3, 2] }))
+  expect book.logs.size == 1
+
+  book.record(:first_serve(:away))
+  book.record(:play(:timeout(:away)))
+  expect book.record(:play(:timeout(:away))) fails :no_timeouts_left
+  book.record(:play(:rally(:home)))
+  expect book.logs.map(log => log.plays)
+    == [[:rally(:home), :rally(:home)], [:timeout(:away), :rally(:home)]]
+
+  var game = book.start_of_set(1)
+  for play in book.logs[1].plays { game.record(play) }
+  expect book.latest_set == game
+}
