@@ -221,3 +221,8 @@ pub fn Game.record(edit self, play: Play) fails Refusal {
     :libero_out(side) => @courts.of(side).take_libero_out()
   }
 }
+
+// Records a play from a set's log.
+internal fn Game.replay(edit self, play: Play) {
+  @record(play) catch _ { panic("a play is only logged once it's accepted") }
+}

@@ -1,0 +1,47 @@
+import ./notation { Reader }
+
+const start = """
+  team Hawks 1 2 3 4 5 6 7 8 9
+  team Owls 11 12 13 14 15 16 17
+  lineup Hawks 1 2 3 4 5 6 libero 8 9
+  lineup Owls 11 12 13 14 15 16
+  serve Hawks
+  """
+
+// The entries are separated by commas, and the set goes to 3.
+fn blocks_after(entries: Str) -> Both<Block> {
+  var reader = Reader.new()
+  for line in "sets 3\n{start}\n{entries.replace(",", "\n")}".lines() { reader.read_line(line) }
+  SetSheet.of(reader.book else panic("both teams are listed"), 0).blocks
+}
+
+test "a player who hasn't served yet gets no mark" {
+  expect blocks_after("").home.rows[0] == Row { players: [1] }
+  expect blocks_after("sub Hawks 7 for 1, rally Owls").home.rows[0]
+    == Row { players: [1, 7], marks: [:server(7), :lost_serve] }
+}
+
+test "within a turn, the server is marked again only if she's a different player" {
+  same = blocks_after("rally Hawks, sub Hawks 7 for 1, sub Hawks 1 for 7, rally Hawks")
+  expect same.home.rows[0]
+    == Row { players: [1, 7, 1], marks: [:server(1), :point_on_serve(1), :point_on_serve(2)] }
+
+  liberos = blocks_after("libero Hawks 9 for 1, rally Hawks, libero Hawks 8 for 9, rally Owls")
+  expect liberos.home.rows[0] == Row {
+    players: [1],
+    marks: [:libero_server(9), :point_on_serve(1), :libero_server(8), :lost_serve],
+  }
+}
+
+test "each turn of service names its server, even if she served the row's last turn" {
+  blocks = blocks_after("rally Owls, rally Hawks,".repeat(6) + "rally Owls")
+  expect blocks.home.rows[0].marks
+    == [:server(1), :lost_serve, :side_out(6), :server(1), :lost_serve]
+}
+
+test "a point that wins back the serve goes in the next row, even if it ends the set" {
+  blocks = blocks_after("rally Hawks, rally Hawks, rally Owls, rally Hawks")
+  expect blocks.home.rows[1].marks == [:side_out(3)]
+  expect blocks.away.rows[0].marks.is_empty()
+  expect blocks.away.rows[1].marks == [:side_out(1), :server(12), :lost_serve]
+}
