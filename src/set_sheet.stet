@@ -1,6 +1,6 @@
 // One set's part of the score sheet. It's worked out by playing the set again from its log.
 import arrays
-import ./court { Lineup, Player }
+import ./court { Lineup, Player, Swap }
 import ./game { Game, Play }
 import ./scorebook { Scorebook }
 import ./sides { Both, Side }
@@ -16,8 +16,21 @@ pub type Mark =
 // One place in the order. Its players are the starter, and then everyone substituted into it.
 pub data Row { players: List<Player>, marks: List<Mark> = [] }
 
+// The score as one team sees it.
+pub data Score { ours: Size, theirs: Size }
+
+pub data Substitution { swap: Swap, at: Score }
+
+// One libero standing in for one player. `to` is none while it's still going.
+pub data Spell { libero: Player, waiting: Player, from: Score, to: Score? = none }
+
 // What one team did in one set.
-pub data Block { rows: [Row; 6] }
+pub data Block {
+  rows: [Row; 6],
+  substitutions: List<Substitution> = [],
+  timeouts: List<Score> = [],
+  spells: List<Spell> = [],
+}
 
 pub data SetSheet { served_first: Side, blocks: Both<Block> }
 
@@ -57,11 +70,19 @@ fn Scorer.record(edit self, play: Play) {
       place = @game.courts.of(side).place_held_by(swap.outgoing)
         else panic("the outgoing player is on court")
       @blocks.of(side).rows[place].players.push(swap.incoming)
+      @blocks.of(side).substitutions.push(Substitution { swap, at: score_of(@game, side) })
     }
-    :timeout(_) | :libero_in(_, _) | :libero_out(_) => {}
+    :timeout(side) => @blocks.of(side).timeouts.push(score_of(@game, side))
+    :libero_in(_, _) | :libero_out(_) => {}
   }
 
   @game.replay(play)
+  follow_libero(edit @blocks.home.spells, @game, :home)
+  follow_libero(edit @blocks.away.spells, @game, :away)
+}
+
+fn score_of(game: Game, side: Side) -> Score {
+  Score { ours: game.score.of(side), theirs: game.score.of(side.other()) }
 }
 
 // The game is as it stood before the rally.
@@ -81,4 +102,23 @@ fn mark_rally(edit blocks: Both<Block>, game: Game, winner: Side, last_server: P
     next_to_serve = game.courts.of(winner).place_at(2)
     blocks.of(winner).rows[next_to_serve].marks.push(:side_out(new_score))
   }
+}
+
+// Brings the spells up to date after a play. It goes by the court, since a libero can leave without
+// an entry.
+fn follow_libero(edit spells: List<Spell>, game: Game, side: Side) {
+  court = game.courts.of(side)
+  score = score_of(game, side)
+  current: Spell? = if court.libero is :on_court(libero, place) and game.winner() is none {
+    Spell { libero, waiting: court.holders[place], from: score }
+  } else {
+    none
+  }
+
+  if edit spells.last() is some(latest) and latest.to is none {
+    if current?.libero == latest.libero and current?.waiting == latest.waiting { return }
+    latest.to = score
+  }
+
+  if current is some(spell) { spells.push(spell) }
 }
