@@ -10,9 +10,12 @@ import ./src/court
 import ./src/game
 import ./src/league
 import ./src/notation
+import ./src/playing_time
 import ./src/refusal
 import ./src/report
 import ./src/scorebook
+import ./src/set_sheet
+import ./src/sheet
 import ./src/sides
 
 // A match, and what's entered in it.
@@ -44,6 +47,18 @@ pub type Player = court.Player
 pub type Position = court.Position
 pub type Place = court.Place
 
+// The score sheet as values. Start from `Sheet.of(book)`.
+pub type Sheet = sheet.Sheet
+pub type SetSheet = set_sheet.SetSheet
+pub type Block = set_sheet.Block
+pub type Row = set_sheet.Row
+pub type Mark = set_sheet.Mark
+pub type Score = set_sheet.Score
+pub type Substitution = set_sheet.Substitution
+pub type Spell = set_sheet.Spell
+pub type PlayingTimes = playing_time.PlayingTimes
+pub type PlayingTime = playing_time.PlayingTime
+
 // A scorebook as text.
 pub type Reader = notation.Reader
 pub type Mistake = notation.Mistake
@@ -51,3 +66,6 @@ pub type Setting = notation.Setting
 
 // The report that the command prints.
 pub fn show(book: Scorebook) -> Text { report.show(book) }
+
+// The score sheet as text.
+pub fn show_sheet(book: Scorebook) -> Text { sheet.show(book) }

@@ -6,6 +6,18 @@ import ./scorebook { Scorebook }
 import ./sides { Side }
 
 pub fn show(book: Scorebook) -> Text {
+  var lines = opening_lines(book)
+  if book.set_in_play() is some(game) {
+    for side in Side.all {
+      lines.append(section("{name(book, side)}, {role(game, side)}", team_lines(game, side)))
+    }
+  }
+
+  lines.join("\n") + "\n"
+}
+
+// The scores, and what comes next.
+pub fn opening_lines(book: Scorebook) -> List<Text> {
   var lines: List<Text> = ["Sets: {tally(book, book.sets_won(:home), book.sets_won(:away))}"]
   for index, score in book.finished_sets {
     lines.push("Set {index + 1}: {tally(book, score.home, score.away)}")
@@ -21,10 +33,17 @@ pub fn show(book: Scorebook) -> Text {
     })
   }
 
-  lines.join("\n") + "\n"
+  lines
 }
 
-fn name(book: Scorebook, side: Side) -> Text {
+// A blank line, the heading, and the body indented below it.
+pub fn section(heading: Str, body: [Text]) -> List<Text> {
+  var lines: List<Text> = ["", heading]
+  for line in body { lines.push("  {line}") }
+  lines
+}
+
+pub fn name(book: Scorebook, side: Side) -> Text {
   printf.replace_control_chars(book.teams.of(side).name)
 }
 
@@ -41,23 +60,14 @@ fn what_is_missing(book: Scorebook) -> Text {
 fn set_lines(book: Scorebook, game: Game) -> List<Text> {
   cap = if game.length.cap is some(points) { ", capped at {points}" } else { "" }
   score = tally(book, game.score.home, game.score.away)
-  var lines: List<Text> = [
+  [
     "Set {book.finished_sets.size + 1}: {score} (playing to {game.length.points}{cap})",
     "Next server: {name(book, game.serving)} {game.next_server(game.serving)}",
   ]
+}
 
-  for side in Side.all {
-    role = if side == game.serving {
-      "serving"
-    } else {
-      "receiving, then {game.next_server(side)} serves"
-    }
-
-    lines.extend(["", "{name(book, side)}, {role}"])
-    for line in team_lines(game, side) { lines.push("  {line}") }
-  }
-
-  lines
+fn role(game: Game, side: Side) -> Text {
+  if side == game.serving { "serving" } else { "receiving, then {game.next_server(side)} serves" }
 }
 
 fn team_lines(game: Game, side: Side) -> List<Text> {

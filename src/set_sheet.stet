@@ -34,7 +34,7 @@ pub data Block {
 
 pub data SetSheet { served_first: Side, blocks: Both<Block> }
 
-pub fn SetSheet.of(book: Scorebook, index: Size) -> SetSheet {
+internal fn SetSheet.of(book: Scorebook, index: Size) -> SetSheet {
   require index < book.logs.size
 
   log = book.logs[index]
