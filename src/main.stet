@@ -1,4 +1,4 @@
-// scorebook [FILE]
+// scorebook [--sheet] [FILE]
 //
 // Replays a scorebook, and prints how the match stands.
 must only panic explicitly
@@ -8,10 +8,15 @@ import io
 import system
 import ./notation { Mistake, Reader }
 import ./report
+import ./scorebook { Scorebook }
+import ./sheet
 
 // Replays a volleyball scorebook from FILE or standard input, and shows the score, the courts, the
 // next server and the changes still allowed.
-data Options { file: cli.FileOrDash? }
+data Options {
+  file: cli.FileOrDash?,
+  sheet: Bool,  // print the score sheet instead
+}
 
 Options is cli.Cli { file as "FILE" }
 
@@ -45,6 +50,10 @@ fn print(text: Str) -> u8 {
   0
 }
 
+fn page(book: Scorebook, options: Options) -> Text {
+  if options.sheet { sheet.show(book) } else { report.show(book) }
+}
+
 fn main() -> u8 {
   options = cli.read<Options>("scorebook") catch e { return cli.report(e) }
   var reader = Reader.new()
@@ -53,12 +62,15 @@ fn main() -> u8 {
       io.Error(reason) => return complain(exit_unreadable, "{reason}")
       BadLine(bad) => {
         // The scorer needs to see what was allowed instead. The run has failed either way.
-        if reader.book is some(book) { _ = print("Before line {bad.number}:\n{report.show(book)}") }
+        if reader.book is some(book) {
+          _ = print("Before line {bad.number}:\n{page(book, options)}")
+        }
+
         return complain(exit_bad_scorebook, "line {bad.number}: {bad.reason}")
       }
     }
   }
 
   book = reader.book else return complain(exit_bad_scorebook, "{Mistake.teams_missing}")
-  print(report.show(book))
+  print(page(book, options))
 }

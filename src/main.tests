@@ -83,3 +83,128 @@ test "a comment that ends with a lone CR doesn't swallow the next line" with sce
     }
   })
 }
+
+test "--sheet prints the score sheet instead of the report" with scenarios {
+  expected = """
+    Sets: Hawks 0, Owls 0
+    Set 1: Hawks 2, Owls 1 (playing to 25)
+    Next server: Hawks 2
+
+    Set 1, Hawks, served first
+      I   1: #1 1 x
+      II  2: (2)
+      III 3/7:
+      IV  4:
+      V   5:
+      VI  6:
+      Sub 7 for 3 at 1-1
+      Libero 9 for 6 from 0-0
+
+    Set 1, Owls, received first
+      I   11:
+      II  12: (1) #12 x
+      III 13:
+      IV  14:
+      V   15:
+      VI  16:
+      Timeout at 1-2
+
+    Players, Hawks
+      1: sets 1, rallies 3, serves 2
+      2: sets 1, rallies 3, serves 0
+      3: sets 1, rallies 2, serves 0
+      4: sets 1, rallies 3, serves 0
+      5: sets 1, rallies 3, serves 0
+      6: sets 0, rallies 0, serves 0
+      7: sets 1, rallies 1, serves 0
+      8: sets 0, rallies 0, serves 0
+      9: sets 1, rallies 3, serves 0
+
+    Players, Owls
+      11: sets 1, rallies 3, serves 0
+      12: sets 1, rallies 3, serves 1
+      13: sets 1, rallies 3, serves 0
+      14: sets 1, rallies 3, serves 0
+      15: sets 1, rallies 3, serves 0
+      16: sets 1, rallies 3, serves 0
+      17: sets 0, rallies 0, serves 0
+
+    """
+  with_tool(() => {
+    scenarios.write_file("match.txt", example)
+    expect run_command("--sheet match.txt") == CommandResult { stdout: expected }
+  })
+}
+
+test "after a bad line, --sheet shows the sheet as it stood" with scenarios {
+  input = """
+    team Hawks 1 2 3 4 5 6 7 8 9 10
+    team Owls 11 12 13 14 15 16 17
+    lineup Hawks 1 2 3 4 5 6 libero 9 10
+    lineup Owls 11 12 13 14 15 16
+    serve Owls
+    rally Owls
+    rally Owls
+    sub Hawks 7 for 3
+    rally Hawks
+    sub Hawks 3 for 4
+    rally Hawks
+    """
+  expected = """
+    Before line 10:
+    Sets: Hawks 0, Owls 0
+    Set 1: Hawks 1, Owls 2 (playing to 25)
+    Next server: Hawks 2
+
+    Set 1, Hawks, received first
+      I   1:
+      II  2: (1)
+      III 3/7:
+      IV  4:
+      V   5:
+      VI  6:
+      Sub 7 for 3 at 0-2
+
+    Set 1, Owls, served first
+      I   11: #11 1 2 x
+      II  12:
+      III 13:
+      IV  14:
+      V   15:
+      VI  16:
+
+    Players, Hawks
+      1: sets 1, rallies 3, serves 0
+      2: sets 1, rallies 3, serves 0
+      3: sets 1, rallies 2, serves 0
+      4: sets 1, rallies 3, serves 0
+      5: sets 1, rallies 3, serves 0
+      6: sets 1, rallies 3, serves 0
+      7: sets 1, rallies 1, serves 0
+      8: sets 0, rallies 0, serves 0
+      9: sets 0, rallies 0, serves 0
+      10: sets 0, rallies 0, serves 0
+
+    Players, Owls
+      11: sets 1, rallies 3, serves 3
+      12: sets 1, rallies 3, serves 0
+      13: sets 1, rallies 3, serves 0
+      14: sets 1, rallies 3, serves 0
+      15: sets 1, rallies 3, serves 0
+      16: sets 1, rallies 3, serves 0
+      17: sets 0, rallies 0, serves 0
+
+    """
+  reason = "3 may only return to her original place in the order, which 7 holds"
+  with_tool(() => {
+    expect run_command("--sheet", input: input)
+      == CommandResult { exit_code: 1, stdout: expected, stderr: "scorebook: line 10: {reason}\n" }
+  })
+}
+
+test "until both teams are listed, --sheet changes nothing" with scenarios {
+  input = each("", "team Hawks 1 2 3 4 5 6\nrally Hawks\n")
+  with_tool(() => {
+    expect run_command("--sheet", input: input) == run_command("", input: input)
+  })
+}

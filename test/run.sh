@@ -57,3 +57,9 @@ expect_exit 0 "$PROGRAM" long
 expect_text out 'Set 1: Hawks 500000, Owls 500000'
 expect_text out 'Next server: Owls 3'
 expect_text out 'sub 10000 for 1, 2, 3, 4, 5 or 6'
+
+expect_exit 0 "$PROGRAM" --sheet long
+expect_text out '  1: sets 1, rallies 1000000, serves 83334'
+expect_text out '  10000: sets 0, rallies 0, serves 0'
+subs=$(grep -c '^  Sub . for . at 500000-500000$' out)
+[ "$subs" = 100000 ] || { echo "expected 100000 substitutions, but got $subs"; exit 1; }
