@@ -1,5 +1,5 @@
-// Plays random matches through the notation, the report and the command, beside a plain model that
-// shares none of their code.
+// Plays random matches through the notation, the report, the sheet and the command, beside a plain
+// model that shares none of their code.
 import random
 import volleyball { Reader, Scorebook, Side, Swap }
 import server/scenarios { CommandResult, run_command }
@@ -21,17 +21,27 @@ data Rules {
 }
 
 // The model moves these around the floor. `history` has everyone who has stood there, latest last.
-data Spot { history: List<Int>, libero: Int? = none, libero_has_served: Bool = false }
+data Spot {
+  history: List<Int>,
+  libero: Int? = none,
+  libero_has_served: Bool = false,
+  marks: List<Text> = [],
+}
 
 data Squad {
   roster: List<Int>,
+  starters: List<Int>,
   liberos: List<Int>,
   spots: List<Spot>,
   score: Int = 0,
   timeouts: Int = 0,
   subs_made: List<Text> = [],
   just_lost_libero: Int? = none,
+  sheet_changes: List<Text> = [],  // of every kind, in the order that they began
 }
+
+// One player's part in one rally.
+data Appearance { team: Int, player: Int, set: Int, has_served: Bool }
 
 // Each team has its own few of these, so some are on both rosters, and some on neither.
 const shirts: List<Int> = List.filled_by(14, shirt => Int(shirt))
@@ -42,7 +52,8 @@ fn Spot.player(self) -> Int { @libero else @holder() }
 
 // The lineup is six starters, and then the liberos.
 fn Squad.new(roster: [Int], lineup: [Int]) -> Squad {
-  Squad { roster, liberos: lineup[6..], spots: lineup[..6].map(each => Spot { history: [each] }) }
+  spots = lineup[..6].map(each => Spot { history: [each] })
+  Squad { roster, starters: lineup[..6], liberos: lineup[6..], spots }
 }
 
 fn Squad.may_sub(self, rules: Rules, incoming: Int, outgoing: Int) -> Bool {
@@ -66,6 +77,12 @@ fn Squad.may_clear_libero(self) -> Bool {
   @just_lost_libero is not none or @spots.any(spot => spot.libero is not none)
 }
 
+fn Squad.end_spell(edit self, score: Str) {
+  for edit line in @sheet_changes {
+    if line.starts_with("Libero") and not line.contains(" to ") { line.add(" to {score}") }
+  }
+}
+
 fn Squad.clear_libero(edit self) {
   for edit spot in @spots { spot.libero = none }
   @just_lost_libero = none
@@ -75,9 +92,12 @@ data Model {
   rules: Rules,
   squads: List<Squad>,  // Between sets, these only serve to make up plays that have to be refused.
   serving: Int = 0,
+  served_first: Int = 0,
   is_playing: Bool = false,
   lineups: List<List<Int>> = [[], []],  // for the next set, and empty until they're handed in
   scores: List<(Int, Int)> = [],        // of the finished sets
+  finished_blocks: Text = "",
+  appearances: List<Appearance> = [],
 }
 
 fn Model.new(rules: Rules, edit rng: random.Rng) -> Model {
@@ -91,7 +111,25 @@ fn Model.new(rules: Rules, edit rng: random.Rng) -> Model {
   Model { rules, squads }
 }
 
+fn Model.score_for(self, team: Int) -> Text { "{@squads[team].score}-{@squads[1 - team].score}" }
+
+fn Spot.mark_server(edit self) {
+  mark = if @libero is some(libero) { "#{libero}L" } else { "#{@holder()}" }
+  if @marks.last_where(each => each == "x" or each.starts_with("#")) != mark { @marks.push(mark) }
+}
+
 fn Model.rally(edit self, winner: Int) {
+  for team, squad in @squads {
+    for at, spot in squad.spots {
+      has_served = team == @serving and at == 0
+      @appearances.push(Appearance { team, player: spot.player(), set: @scores.size, has_served })
+    }
+  }
+
+  @squads[@serving].spots[0].mark_server()
+  mark: Text = if winner == @serving { "{@squads[winner].score + 1}" } else { "x" }
+  @squads[@serving].spots[0].marks.push(mark)
+
   for edit squad in @squads { squad.just_lost_libero = none }
   edit server = @squads[@serving].spots[0]
   if server.libero is not none { server.libero_has_served = true }
@@ -101,6 +139,11 @@ fn Model.rally(edit self, winner: Int) {
   @serving = winner
   squad.spots = squad.spots[1..] + squad.spots[..1]
   squad.just_lost_libero = squad.spots[3].libero.take()
+  squad.spots[0].marks.push("({squad.score})")
+  if squad.just_lost_libero is not none {
+    score = @score_for(winner)
+    @squads[winner].end_spell(score)
+  }
 }
 
 // Usually one of the likely players, and sometimes any shirt at all.
@@ -117,16 +160,22 @@ fn Model.try_play(edit self, edit rng: random.Rng) -> (Text, Bool) {
     return ("rally {names[team]}", true)
   }
 
+  score = @score_for(team)
   edit squad = @squads[team]
   if kind == 4 {
     is_legal = squad.timeouts < @rules.timeouts
-    if is_legal { squad.timeouts += 1 }
+    if is_legal {
+      squad.timeouts += 1
+      squad.sheet_changes.push("Timeout at {score}")
+    }
+
     return ("timeout {names[team]}", is_legal)
   }
 
   if kind == 5 {
     is_legal = squad.may_clear_libero()
     squad.clear_libero()
+    squad.end_spell(score)
     return ("libero {names[team]} out", is_legal)
   }
 
@@ -138,7 +187,9 @@ fn Model.try_play(edit self, edit rng: random.Rng) -> (Text, Bool) {
     is_legal = squad.may_libero(@rules, incoming, outgoing, team == @serving)
     if is_legal and position is some(index) {
       squad.clear_libero()
+      squad.end_spell(score)
       squad.spots[index].libero = incoming
+      squad.sheet_changes.push("Libero {incoming} for {squad.spots[index].holder()} from {score}")
     }
 
     return ("libero {names[team]} {incoming} for {outgoing}", is_legal)
@@ -154,6 +205,7 @@ fn Model.try_play(edit self, edit rng: random.Rng) -> (Text, Bool) {
   if is_legal and position is some(index) {
     squad.spots[index].history.push(incoming)
     squad.subs_made.push("{incoming} for {outgoing}")
+    squad.sheet_changes.push("Sub {incoming} for {outgoing} at {score}")
   }
 
   ("sub {names[team]} {incoming} for {outgoing}", is_legal)
@@ -182,6 +234,7 @@ fn Model.try_serve(edit self, team: Int) -> (Text, Bool) {
     @squads = [0, 1].map(each => Squad.new(@squads[each].roster, @lineups[each]))
     @lineups = [[], []]
     @serving = team
+    @served_first = team
     @is_playing = true
   }
 
@@ -200,6 +253,12 @@ fn Model.step(edit self, edit rng: random.Rng) -> (Text, Bool) {
 
   tried = @try_play(edit rng)
   if @is_set_over() {
+    for team in 0..2 {
+      score = @score_for(team)
+      @squads[team].end_spell(score)
+    }
+
+    @finished_blocks += @blocks()
     @scores.push((@squads[0].score, @squads[1].score))
     @is_playing = false
   }
@@ -292,6 +351,46 @@ fn Model.page(self) -> Text {
   }
 
   page
+}
+
+// What the scorer should see with --sheet.
+fn Model.sheet(self) -> Text {
+  var page = @page().cut_text("\n\n").0.trim_end() + "\n" + @finished_blocks
+  if @is_playing { page.add(@blocks()) }
+  for team, squad in @squads {
+    page.add("\nPlayers, {names[team]}\n")
+    for player in shirts.filter(shirt => squad.roster.has(shirt)) {
+      hers = @appearances.filter(each => each.team == team and each.player == player)
+      sets = Set.of(hers.map(each => each.set)).size
+      serves = hers.count(each => each.has_served)
+      page.add("  {player}: sets {sets}, rallies {hers.size}, serves {serves}\n")
+    }
+  }
+
+  page
+}
+
+// The sheet's two blocks for the set that's being played.
+fn Model.blocks(self) -> Text {
+  var text = ""
+  for team, squad in @squads {
+    role = if team == @served_first { "served first" } else { "received first" }
+    text.add("\nSet {@scores.size + 1}, {names[team]}, {role}\n")
+    for at, label in ["I  ", "II ", "III", "IV ", "V  ", "VI "] {
+      spot = squad.spots.first_where(each => each.history[0] == squad.starters[at])
+        else panic("each starter has a spot")
+      marks = spot.marks.map(mark => " {mark}").join("")
+      text.add("  {label} {spaced(spot.history).replace(" ", "/")}:{marks}\n")
+    }
+
+    for kind in ["Sub", "Timeout", "Libero"] {
+      for line in squad.sheet_changes {
+        if line.starts_with(kind) { text.add("  {line}\n") }
+      }
+    }
+  }
+
+  text
 }
 
 table awaited(is_home_late: Bool, is_away_late: Bool) -> Str {
@@ -400,6 +499,7 @@ test "a match agrees with a plain model after every line" (rules: Rules, seed: u
     expect (line, accepts(edit reader, line)) == (line, is_legal)
     model.expect_same(book_of(reader))
     expect volleyball.show(book_of(reader)) == model.page()
+    expect volleyball.show_sheet(book_of(reader)) == model.sheet()
     if model.is_match_over() { lines_after_match += 1 }
   }
 }
@@ -425,5 +525,9 @@ test "the command prints the model's page, and stops at a bad line" (
     run = run_command("", input: "{input}{bad_line}\nrally Hawks\n")
     expect run.exit_code == 1 and run.stdout == "Before line {number}:\n{model.page()}"
     expect run.stderr.starts_with("scorebook: line {number}: ")
+
+    expect run_command("--sheet", input: input) == CommandResult { stdout: model.sheet() }
+    expect run_command("--sheet", input: "{input}{bad_line}\nrally Hawks\n")
+      == CommandResult { ..run, stdout: "Before line {number}:\n{model.sheet()}" }
   })
 }
