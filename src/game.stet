@@ -222,7 +222,34 @@ pub fn Game.record(edit self, play: Play) fails Refusal {
   }
 }
 
+pub spec fn points_in(plays: [Play], side: Side) -> Int {
+  plays.count(play => play == :rally(side))
+}
+
+pub spec fn timeouts_in(plays: [Play], side: Side) -> Int {
+  plays.count(play => play == :timeout(side))
+}
+
+pub spec fn substitutions_in(plays: [Play], side: Side) -> [Swap] {
+  plays.flat_map(play => if play is :substitution(team, swap) and team == side {
+    [swap]
+  } else {
+    []
+  })
+}
+
+// The set's points, timeouts and substitutions are just those among these plays.
+pub spec fn Game.adds_up_to(self, plays: [Play]) -> Bool {
+  every side: Side {
+    @score.of(side) == points_in(plays, side)
+      and @timeouts_taken.of(side) == timeouts_in(plays, side)
+      and @courts.of(side).substitutions == substitutions_in(plays, side)
+  }
+}
+
 // Records a play from a set's log.
 internal fn Game.replay(edit self, play: Play) {
+  claim follows(old self, self, play)
+
   @record(play) catch _ { panic("a play is only logged once it's accepted") }
 }

@@ -1,6 +1,6 @@
 // The library's front door: a whole match, built up one entry at a time.
 import ./court { Court, Lineup, Player, is_valid_lineup, starts_from }
-import ./game { Game, Play, follows }
+import ./game { Game, Play, follows, points_in }
 import ./league { League }
 import ./refusal { Refusal }
 import ./sides { Both, Side }
@@ -59,6 +59,13 @@ pub type Scorebook {
       identical(game.courts.of(side).roster, @teams.of(side).roster)
     }
   }
+
+  // Each set that has started has a log, which agrees with it.
+  claim @logs.size == @finished_sets.size + if @set_in_play() is none { 0 } else { 1 }
+  claim every index, score in @finished_sets {
+    every side: Side { score.of(side) == points_in(@logs[index].plays, side) }
+  }
+  claim if @latest_set is some(game) { @logs.last() is some(log) and game.adds_up_to(log.plays) }
 
   // The league and the teams last the match.
   claim every method { @league == old @league and identical(@teams, old @teams) }
@@ -131,6 +138,25 @@ pub spec fn is_new_set(before: Scorebook, game: Game) -> Bool {
   }
 }
 
+// A first serve opens a log, a play goes at the end of the latest one, and nothing else changes.
+pub spec fn is_logged(before: Scorebook, after: Scorebook, entry: Entry) -> Bool {
+  match entry {
+    :lineup(_, _) => identical(after.logs, before.logs)
+    :first_serve(first) => after.logs.last() is some(log)
+      and identical(after.logs, before.logs + [log])
+      and log.served_first == first
+      and log.plays.is_empty()
+      and every side: Side {
+        identical(before.next_lineup(side), some(log.lineups.of(side)))
+      }
+    :play(play) => before.logs.last() is some(was)
+      and after.logs.last() is some(log)
+      and identical(after.logs, before.logs.with_item_at(before.logs.size - 1, log))
+      and identical(log, SetLog { ..was, plays: log.plays })
+      and log.plays == was.plays + [play]
+  }
+}
+
 pub fn Scorebook.record(edit self, entry: Entry) fails Refusal {
   claim if fails { identical(self, old self) }
   claim if (old self).outcome() is not none { fails }
@@ -177,6 +203,8 @@ pub fn Scorebook.record(edit self, entry: Entry) fails Refusal {
     @sets_won(side) == (old self).sets_won(side) + if wins_set { 1 } else { 0 }
   }
 
+  claim if succeeds { is_logged(old self, self, entry) }
+
   if @outcome() is not none { fail :match_is_over }
   match entry {
     :lineup(side, lineup) => @take_lineup(side, lineup)
@@ -216,6 +244,10 @@ fn Scorebook.record_play(edit self, play: Play) fails Refusal {
 // A set as it stood at its first serve. Recording its log's plays takes it through the set again.
 pub fn Scorebook.start_of_set(self, index: Size) -> Game {
   require index < @logs.size
+  claim result.adds_up_to([]) and result.serving == @logs[index].served_first
+  claim every side: Side {
+    starts_from(result.courts.of(side), @teams.of(side).roster, @logs[index].lineups.of(side))
+  }
 
   log = @logs[index]
   courts = Both { home: @starting_court(log, :home), away: @starting_court(log, :away) }
