@@ -1,7 +1,8 @@
 // One set's part of the score sheet. It's worked out by playing the set again from its log.
 import arrays
-import ./court { Lineup, Player, Swap }
-import ./game { Game, Play }
+import ./court { Lineup, Place, Player, Swap }
+import ./game { Game, Play, follows, points_in, substitutions_in, timeouts_in }
+import ./league { Points }
 import ./scorebook { Scorebook }
 import ./sides { Both, Side }
 
@@ -9,9 +10,9 @@ import ./sides { Both, Side }
 pub type Mark =
   | server(Player)
   | libero_server(Player)
-  | point_on_serve(Size)
+  | point_on_serve(Points)
   | lost_serve
-  | side_out(Size)  // a point that won back the serve
+  | side_out(Points)  // a point that won back the serve
 
 // One place in the order. Its players are the starter, and then everyone substituted into it.
 pub data Row { players: List<Player>, marks: List<Mark> = [] }
@@ -34,12 +35,41 @@ pub data Block {
 
 pub data SetSheet { served_first: Side, blocks: Both<Block> }
 
+spec fn is_point(mark: Mark, score: Int) -> Bool {
+  mark is :point_on_serve(points) | :side_out(points) and points == score
+}
+
+spec fn Block.times_marked(self, score: Int) -> Int {
+  @rows.sum(row => row.marks.count(mark => is_point(mark, score)))
+}
+
+// Each of the points from 1 to the total is in the rows once, and no other is.
+spec fn Block.has_points(self, total: Int) -> Bool {
+  every score: Int { @times_marked(score) == Int(1 <= score <= total) }
+}
+
+// The sheet has each of these plays' points, substitutions and timeouts once, and no others.
+pub spec fn SetSheet.accounts_for(self, plays: [Play]) -> Bool {
+  every side: Side {
+    block = @blocks.of(side)
+    block.has_points(points_in(plays, side))
+      and block.substitutions.map(sub => sub.swap) == substitutions_in(plays, side)
+      and block.timeouts.size == timeouts_in(plays, side)
+  }
+}
+
 internal fn SetSheet.of(book: Scorebook, index: Size) -> SetSheet {
   require index < book.logs.size
+  claim result.accounts_for(book.logs[index].plays)
 
   log = book.logs[index]
   var scorer = Scorer.new(book.start_of_set(index))
-  for play in log.plays { scorer.record(play) }
+  for at, play in log.plays {
+    invariant scorer.game.adds_up_to(log.plays[..at])
+
+    scorer.record(play)
+  }
+
   SetSheet { served_first: log.served_first, blocks: scorer.blocks }
 }
 
@@ -49,8 +79,17 @@ type Scorer {
   blocks: Both<Block>,
   last_server: Player? = none,  // in this turn of service
 }
+  claim every side: Side { @blocks.of(side).has_points(@game.score.of(side)) }
+  claim every side: Side {
+    @blocks.of(side).substitutions.map(sub => sub.swap) == @game.courts.of(side).substitutions
+  }
+  claim every side: Side {
+    @blocks.of(side).timeouts.size == @game.timeouts_taken.of(side)
+  }
 
 fn Scorer.new(take game: Game) -> Scorer {
+  proved require game.adds_up_to([])
+
   home = empty_block(game.courts.home.lineup)
   away = empty_block(game.courts.away.lineup)
   Scorer { game, blocks: Both { home, away } }
@@ -61,6 +100,8 @@ fn empty_block(lineup: Lineup) -> Block {
 }
 
 fn Scorer.record(edit self, play: Play) {
+  claim follows(old @game, @game, play)
+
   match play {
     :rally(winner) => {
       mark_rally(edit @blocks, @game, winner, @last_server)
@@ -87,21 +128,37 @@ fn score_of(game: Game, side: Side) -> Score {
 
 // The game is as it stood before the rally.
 fn mark_rally(edit blocks: Both<Block>, game: Game, winner: Side, last_server: Player?) {
+  claim every side: Side {
+    every score: Int {
+      is_new = side == winner and score == game.score.of(side) + 1
+      blocks.of(side).times_marked(score) == (old blocks).of(side).times_marked(score) + Int(is_new)
+    }
+  }
+
   court = game.courts.of(game.serving)
   server = game.next_server(game.serving)
-  edit marks = blocks.of(game.serving).rows[court.place_at(1)].marks
+  edit serving = blocks.of(game.serving)
   if last_server != server {
-    marks.push(if court.has_libero_at(1) { :libero_server(server) } else { :server(server) })
+    mark: Mark = if court.has_libero_at(1) { :libero_server(server) } else { :server(server) }
+    serving.add_mark(court.place_at(1), mark)
   }
 
   new_score = game.score.of(winner) + 1
   if winner == game.serving {
-    marks.push(:point_on_serve(new_score))
+    serving.add_mark(court.place_at(1), :point_on_serve(new_score))
   } else {
-    marks.push(:lost_serve)
+    serving.add_mark(court.place_at(1), :lost_serve)
     next_to_serve = game.courts.of(winner).place_at(2)
-    blocks.of(winner).rows[next_to_serve].marks.push(:side_out(new_score))
+    blocks.of(winner).add_mark(next_to_serve, :side_out(new_score))
   }
+}
+
+fn Block.add_mark(edit self, place: Place, mark: Mark) {
+  claim every score: Int {
+    @times_marked(score) == (old self).times_marked(score) + Int(is_point(mark, score))
+  }
+
+  @rows[place].marks.push(mark)
 }
 
 // Brings the spells up to date after a play. It goes by the court, since a libero can leave without
