@@ -1,5 +1,5 @@
 // The league's score sheet, as values and as text.
-import ./playing_time { PlayingTimes, playing_times }
+import ./playing_time { PlayingTimes, adds_up, playing_times, rallies_played }
 import ./report
 import ./scorebook { Scorebook }
 import ./set_sheet { Block, Mark, Score, SetSheet }
@@ -11,6 +11,10 @@ pub data Sheet {
 }
 
 pub fn Sheet.of(book: Scorebook) -> Sheet {
+  claim result.sets.size == book.logs.size
+  claim every index, log in book.logs { result.sets[index].accounts_for(log.plays) }
+  claim adds_up(result.players, rallies_played(book.logs))
+
   sets = List.filled_by(book.logs.size, index => SetSheet.of(book, index))
   Sheet { sets, players: playing_times(book) }
 }
