@@ -247,8 +247,21 @@ pub spec fn Game.adds_up_to(self, plays: [Play]) -> Bool {
   }
 }
 
+// Only claims use this, but it's ordinary code, so that it can call `record`.
+fn after_play(take game: Game, play: Play) -> Game? {
+  game.record(play) catch _ { return none }
+  game
+}
+
+// The set after these plays, or none if one of them is refused.
+pub spec fn replayed(start: Game, plays: [Play]) -> Game? {
+  last = plays.last() else return start
+  after_play(try replayed(start, plays[..plays.size - 1]), last)
+}
+
 // Records a play from a set's log.
 internal fn Game.replay(edit self, play: Play) {
+  claim identical(after_play(old self, play), some(self))
   claim follows(old self, self, play)
 
   @record(play) catch _ { panic("a play is only logged once it's accepted") }

@@ -1,6 +1,6 @@
 // The library's front door: a whole match, built up one entry at a time.
 import ./court { Court, Lineup, Player, is_valid_lineup, starts_from }
-import ./game { Game, Play, follows, points_in }
+import ./game { Game, Play, follows, points_in, replayed }
 import ./league { League }
 import ./refusal { Refusal }
 import ./sides { Both, Side }
@@ -28,6 +28,7 @@ pub type Scorebook {
   claim every side: Side {
     if @next_courts.of(side) is some(court) {
       starts_from(court, @teams.of(side).roster, court.lineup)
+        and identical(new_court(@teams.of(side), court.lineup), some(court))
     }
   }
 
@@ -66,6 +67,14 @@ pub type Scorebook {
     every side: Side { score.of(side) == points_in(@logs[index].plays, side) }
   }
   claim if @latest_set is some(game) { @logs.last() is some(log) and game.adds_up_to(log.plays) }
+
+  // Playing the latest log again gives exactly the latest set. A log only grows, so a replay passes
+  // through every state that the set was in.
+  claim if @latest_set is some(game) {
+    @logs.last() is some(log)
+      and new_set(@league, @teams, @logs.size - 1, log.lineups, log.served_first) is some(start)
+      and identical(replayed(start, log.plays), some(game))
+  }
 
   // The league and the teams last the match.
   claim every method { @league == old @league and identical(@teams, old @teams) }
@@ -250,12 +259,22 @@ pub fn Scorebook.start_of_set(self, index: Size) -> Game {
   }
 
   log = @logs[index]
-  courts = Both { home: @starting_court(log, :home), away: @starting_court(log, :away) }
-  Game.new(@league, @league.sets[index], courts, log.served_first)
+  new_set(@league, @teams, index, log.lineups, log.served_first)
+    else panic("a set is only logged once it has started")
 }
 
-fn Scorebook.starting_court(self, log: SetLog, side: Side) -> Court {
-  Court.new(@teams.of(side).roster, log.lineups.of(side)) catch _ {
-    panic("a lineup is only logged once it's accepted")
-  }
+fn new_set(
+  league: League,
+  teams: Both<Team>,
+  index: Int,
+  lineups: Both<Lineup>,
+  serving: Side,
+) -> Game? {
+  home = try new_court(teams.home, lineups.home)
+  away = try new_court(teams.away, lineups.away)
+  Game.new(league, try league.sets.get(index), Both { home, away }, serving)
+}
+
+fn new_court(team: Team, lineup: Lineup) -> Court? {
+  Court.new(team.roster, lineup) catch _ { return none }
 }
