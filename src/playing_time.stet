@@ -23,12 +23,41 @@ pub spec fn adds_up(times: Both<PlayingTimes>, rallies: Int) -> Bool {
     and serves_of(times.home) + serves_of(times.away) == rallies
 }
 
+// Whether this play was a rally, and this player was the next server before it.
+spec fn is_served_by(book: Scorebook, index: Int, at: Int, side: Side, player: Player) -> Bool {
+  book.logs.get(index) is some(log)
+    and log.plays.get(at) is some(:rally(_))
+    and book.set_before(index, at) is some(game)
+    and game.serving == side
+    and game.next_server(side) == player
+}
+
+// Her serves among the first few plays of one set.
+spec fn serves_in_set(book: Scorebook, index: Int, plays: Int, side: Side, player: Player) -> Int {
+  range_list(0, plays).count(at => is_served_by(book, index, at, side, player))
+}
+
+// Each player has just her own serves from the first few sets, and the first few plays of the next.
+pub spec fn has_serves(times: Both<PlayingTimes>, book: Scorebook, sets: Int, plays: Int) -> Bool {
+  every side: Side {
+    every player, time in times.of(side) {
+      earlier = range_list(0, sets).sum(index => {
+        serves_in_set(book, index, book.logs.get(index)?.plays.size else 0, side, player)
+      })
+
+      time.serves == earlier + serves_in_set(book, sets, plays, side, player)
+    }
+  }
+}
+
 pub fn playing_times(book: Scorebook) -> Both<PlayingTimes> {
   claim adds_up(result, rallies_played(book.logs))
+  claim has_serves(result, book, book.logs.size, 0)
 
   var times = Both { home: unplayed(book.teams.home), away: unplayed(book.teams.away) }
   for index in 0..book.logs.size {
     invariant adds_up(times, rallies_played(book.logs[..index]))
+    invariant has_serves(times, book, index, 0)
 
     count_set(edit times, book, index)
   }
@@ -38,6 +67,7 @@ pub fn playing_times(book: Scorebook) -> Both<PlayingTimes> {
 
 fn unplayed(team: Team) -> PlayingTimes {
   claim rallies_of(result) == 0 and serves_of(result) == 0
+  claim every _, time in result { time == PlayingTime {} }
 
   Map.of(team.roster.keys().sorted(), player => (player, PlayingTime {}))
 }
@@ -45,7 +75,8 @@ fn unplayed(team: Team) -> PlayingTimes {
 fn count_set(edit times: Both<PlayingTimes>, book: Scorebook, index: Size) {
   require index < book.logs.size
   spec before = rallies_played(book.logs[..index])
-  proved require adds_up(times, before)
+  proved require adds_up(times, before) and has_serves(times, book, index, 0)
+  claim has_serves(times, book, index + 1, 0)
   claim adds_up(times, before + rallies_in(book.logs[index].plays))
 
   plays = book.logs[index].plays
@@ -53,6 +84,16 @@ fn count_set(edit times: Both<PlayingTimes>, book: Scorebook, index: Size) {
   var seen = Both { home: Set<Player>(), away: Set<Player>() }
   for at, play in plays {
     invariant adds_up(times, before + rallies_in(plays[..at]))
+    invariant identical(book.set_before(index, at), some(game))
+    invariant has_serves(times, book, index, at)
+
+    prove every side: Side {
+      every player: Player {
+        serves = play is :rally(_) and side == game.serving and player == game.next_server(side)
+        serves_in_set(book, index, at + 1, side, player)
+          == serves_in_set(book, index, at, side, player) + Int(serves)
+      }
+    }
 
     if play is :rally(_) { count_rally(edit times, edit seen, game) }
     game.replay(play)
@@ -71,9 +112,9 @@ fn count_rally(edit times: Both<PlayingTimes>, edit seen: Both<Set<Player>>, gam
 
   // The rally counts for just those on court, and the serve for just the next server.
   claim every side: Side {
-    every player, was in (old times).of(side) {
+    every player, time in times.of(side) {
       is_server = side == game.serving and player == game.next_server(side)
-      times.of(side).get(player) is some(time)
+      (old times).of(side).get(player) is some(was)
         and time.rallies == was.rallies + Int(game.courts.of(side).players().has(player))
         and time.serves == was.serves + Int(is_server)
     }
@@ -103,8 +144,8 @@ fn count_players(edit times: PlayingTimes, edit seen: Set<Player>, court: Court)
 spec fn has_added_rally(before: PlayingTimes, after: PlayingTimes, players: [Player]) -> Bool {
   rallies_of(after) == rallies_of(before) + players.size
     and serves_of(after) == serves_of(before)
-    and every player, was in before {
-      after.get(player) is some(time)
+    and every player, time in after {
+      before.get(player) is some(was)
         and time.rallies == was.rallies + Int(players.has(player))
         and time.serves == was.serves
     }

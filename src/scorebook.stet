@@ -250,9 +250,17 @@ fn Scorebook.record_play(edit self, play: Play) fails Refusal {
   if game.winner() is not none { @finished_sets.push(game.score) }
 }
 
+// A set as it stood before one of the plays in its log.
+pub spec fn Scorebook.set_before(self, index: Int, at: Int) -> Game? {
+  log = try @logs.get(index)
+  start = try new_set(@league, @teams, index, log.lineups, log.served_first)
+  if 0 <= at <= log.plays.size { replayed(start, log.plays[..at]) } else { none }
+}
+
 // A set as it stood at its first serve. Recording its log's plays takes it through the set again.
 pub fn Scorebook.start_of_set(self, index: Size) -> Game {
   require index < @logs.size
+  claim identical(@set_before(index, 0), some(result))
   claim result.adds_up_to([]) and result.serving == @logs[index].served_first
   claim every side: Side {
     starts_from(result.courts.of(side), @teams.of(side).roster, @logs[index].lineups.of(side))
