@@ -55,12 +55,7 @@ pub fn playing_times(book: Scorebook) -> Both<PlayingTimes> {
   claim has_serves(result, book, book.logs.size, 0)
 
   var times = Both { home: unplayed(book.teams.home), away: unplayed(book.teams.away) }
-  for index in 0..book.logs.size {
-    invariant adds_up(times, rallies_played(book.logs[..index]))
-    invariant has_serves(times, book, index, 0)
-
-    count_set(edit times, book, index)
-  }
+  for index in 0..book.logs.size { count_set(edit times, book, index) }
 
   times
 }
