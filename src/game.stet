@@ -43,7 +43,12 @@ pub type Game {
     @score.home <= cap and @score.away <= cap and min(@score.home, @score.away) < cap
   }
 
-pub fn Game.new(league: League, length: SetLength, courts: Both<Court>, serving: Side) -> Game {
+pub fn Game.new(
+  league: League,
+  length: SetLength,
+  take courts: Both<Court>,
+  serving: Side,
+) -> Game {
   require courts.home.is_unchanged() and courts.away.is_unchanged()
 
   Game { league, length, courts, serving }

@@ -232,15 +232,14 @@ fn Scorebook.start_set(edit self, serving: Side) fails Refusal {
   require @outcome() is none
 
   if @set_in_play() is not none { fail :set_in_play }
-  home = @next_courts.home else fail :lineup_missing
-  away = @next_courts.away else fail :lineup_missing
-  @latest_set = Game.new(@league, @league.sets[@finished_sets.size], Both { home, away }, serving)
-  @logs.push(SetLog {
-    lineups: Both { home: home.lineup, away: away.lineup },
-    served_first: serving,
-  })
+  if not @has_next_lineup(:home) or not @has_next_lineup(:away) { fail :lineup_missing }
 
-  @next_courts = Both { home: none, away: none }
+  // Taking the courts saves copying their rosters.
+  home = @next_courts.home.take() else panic("both lineups are in")
+  away = @next_courts.away.take() else panic("both lineups are in")
+  lineups = Both { home: home.lineup, away: away.lineup }
+  @logs.push(SetLog { lineups, served_first: serving })
+  @latest_set = Game.new(@league, @league.sets[@finished_sets.size], Both { home, away }, serving)
 }
 
 fn Scorebook.record_play(edit self, play: Play) fails Refusal {
