@@ -1,7 +1,8 @@
 # Volleyball rotation scorebook
 
 A library, and a small command, that replays a volleyball scorebook. It shows the score, each
-player's place on court, the next server, and who may legally come in for whom.
+player's place on court, the next server, and who may legally come in for whom. It also prints the
+league's score sheet.
 
     stet build
     tmp/main examples/match.txt
@@ -97,6 +98,43 @@ serves, so its first server is the second number in its lineup.
 When a rotation would take the libero to the front row, she leaves without an entry, and the player
 she replaced returns. NOTES.md has the finer rules.
 
+## The score sheet
+`tmp/main --sheet examples/match.txt` prints the sheet instead of the report, at any point in a match.
+A bad line and the exit codes work in the same way. After the report's opening lines, each set that
+has had its `serve` has a block for each team, home first:
+
+    Set 1, Hawks, served first
+      I   1: #1 1 x
+      II  2: (2)
+      III 3/7:
+      IV  4:
+      V   5:
+      VI  6:
+      Sub 7 for 3 at 1-1
+      Libero 9 for 6 from 0-0
+
+Rows I to VI are the places, in the lineup's order. Each names its starter and then everyone
+substituted into it, but never a libero. Its marks follow.
+
+| Mark | Meaning |
+|-|-|
+| `#1`, or `#9L` for a libero | The server. She's marked at a turn's first rally, and whenever a different player serves within it |
+| `3` | A point won on serve, as the team's new score |
+| `x` | A rally lost on serve |
+| `(2)` | A point that won back the serve. It's in the row that rotates to serve, even if it ends the set |
+
+Under the rows come the substitutions, the timeouts and the libero spells, with this team's points
+first in every score. A spell is one libero standing in for one player. It gets its `to` when she goes
+out, moves, gives way to another libero or rotates off, or when the set ends.
+
+The sheet ends with each team's whole roster, and its totals for the match:
+
+    Players, Hawks
+      1: sets 1, rallies 3, serves 2
+
+A rally counts for the six on court, so for a libero and not for the player who waits. A set counts
+for a player who played a rally in it.
+
 ## Limits
 - A penalty point is entered and shown as a rally. So if a libero is about to serve, it fixes her
   serving place although she never served.
@@ -107,10 +145,11 @@ Add it to another Stet project with `stet add DIR club/volleyball`, where DIR is
 `club` is any scope that you choose. volleyball.stet lists what it offers.
 
 Start from `Scorebook`. Its `record` takes one entry, or fails with a `Refusal` that says why not.
-`Reader` reads the text above, and `show` writes the report.
+`Reader` reads the text above, and `show` writes the report. `Sheet.of` gives the score sheet as
+values, and `show_sheet` as text. Both play the whole match again from the book's `logs`.
 
 ```stet
-import club/volleyball { Both, League, Lineup, Scorebook, Swap, Team }
+import club/volleyball { Both, League, Lineup, Scorebook, Sheet, Swap, Team }
 
 test "keeping a scorebook from code" {
   hawks = Team { name: "Hawks", roster: Set.of([1, 2, 3, 4, 5, 6, 7]) }
@@ -126,6 +165,11 @@ test "keeping a scorebook from code" {
   expect game.courts.home.players() == [2, 7, 4, 5, 6, 1]
   expect game.next_server(:home) == 2
   expect game.allowed_substitutions(:home) == [Swap { incoming: 3, outgoing: 7 }]
+
+  sheet = Sheet.of(book)
+  expect sheet.sets[0].blocks.away.rows[0].marks == [:server(11), :lost_serve]
+  expect sheet.players.home[3].rallies == 1
+  expect volleyball.show_sheet(book).contains("Sub 7 for 3 at 1-0")
 }
 ```
 
@@ -153,8 +197,13 @@ These are proved of the library, for every league and every series of entries:
   and its cap say so, and counts for the team that won its last rally.
 - A match ends after its last set, or as soon as it's decided unless the league plays all its sets.
   The team with more sets wins, it's drawn only if they're level, and nothing is accepted after it.
+- In the sheet's values, each of a team's points in a set is in its rows exactly once. Its accepted
+  substitutions are listed once each, in order, and as many timeouts as it took. A refused entry
+  leaves no trace.
+- A team's players' rallies add up to six times the rallies played, and the two teams' serves to the
+  rallies played. A player has one serve for each rally before which she was the next server.
 
-The proofs stop short of most of the text:
+The proofs stop short of the rest of the sheet, and of most of the text:
 - **Reading.** It's proved that a line that fails changes nothing, and that no line changes an open
   book's league or teams, or undoes a finished set. An entry that's read goes to the book just once,
   and the line fails if the book refuses it. That a line is read as the setting, team or entry that
@@ -162,12 +211,15 @@ The proofs stop short of most of the text:
 - **The report.** It's proved that a team's allowed changes include `libero out` exactly when that
   would be accepted, and that grouping the other changes by player drops none and adds none. Turning
   the scores, courts, servers and changes into the printed page is only tested.
+- **The sheet.** Which row a point is in and which kind it is, the other marks, the players named in a
+  row, the score beside each change, the libero spells, each player's own sets and rallies, and the
+  printed page are only tested.
 
-Both are tested by examples, and by random matches against a separate, plain model. Those have random
+These are tested by examples, and by random matches against a separate, plain model. Those have random
 rosters and up to three liberos a team, and try every kind of entry, legal or not, before, during and
-after each set. The whole report is compared with the model's after every line, and so is what the
-command prints at a random point. The reason that's given for a refusal is tested by examples, as are
-the exit codes.
+after each set. The whole report and the whole sheet are compared with the model's after every line,
+and so is what the command prints at a random point. The reason that's given for a refusal is tested
+by examples, as are the exit codes.
 
 The claims speak of a court through `Court.player_at`, and of a side through `Both.of`, so read those
 as part of them. A caller who builds a `Game` without a `Scorebook` has to give it unplayed courts,
