@@ -1,5 +1,4 @@
 // One set's part of the score sheet. It's worked out by playing the set again from its log.
-import arrays
 import ./court { Lineup, Place, Player, Swap }
 import ./game { Game, Play, follows, points_in, substitutions_in, timeouts_in }
 import ./league { Points }
@@ -96,7 +95,9 @@ fn Scorer.new(take game: Game) -> Scorer {
 }
 
 fn empty_block(lineup: Lineup) -> Block {
-  Block { rows: arrays.map(lineup.starters, starter => Row { players: [starter] }) }
+  var rows = [Row { players: [] }; 6]
+  for place, starter in lineup.starters { rows[place].players.push(starter) }
+  Block { rows }
 }
 
 fn Scorer.record(edit self, play: Play) {
