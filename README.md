@@ -213,7 +213,7 @@ The proofs stop short of the rest of the sheet, and of most of the text:
   the scores, courts, servers and changes into the printed page is only tested.
 - **The sheet.** Which row a point is in and which kind it is, the other marks, the players named in a
   row, the score beside each change, the libero spells, each player's own sets and rallies, and the
-  printed page are only tested.
+  printed page are only tested. So is that working out the sheet never stops at a `panic`.
 
 These are tested by examples, and by random matches against a separate, plain model. Those have random
 rosters and up to three liberos a team, and try every kind of entry, legal or not, before, during and
