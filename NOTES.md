@@ -1,26 +1,34 @@
 # Notes
 
 ## Open questions about the spec
-None.
+- **May a hurt player's replacement be someone who has already played in another place in this set?**
+  The injury ticket says that any player on the bench may come in, and sets aside the limit and strict
+  pairs. It doesn't set aside SPEC.md's rule that a returning player enters only in her original place
+  (rule 3), so that rule is kept and the line is refused. If everyone on the bench has played in
+  another place, the injury can't be entered.
 
 ## Rules that must always hold
 1. Each team always has six different players on court.
 2. A team rotates, by one position, exactly when it wins back the serve.
-3. A returning player enters only in her original place in the order.
+3. A returning player enters only in her original place in the order, even for a hurt player.
 4. A libero is never in the front row.
 5. No team gets more substitutions or timeouts than the league allows.
-6. The changes shown as allowed are exactly those that would be accepted, and an entry that's
-   refused changes nothing.
+6. The changes shown as allowed are exactly those that would be accepted, apart from injuries, which
+   are never shown. An entry that's refused changes nothing.
 7. Each rally gives one point to its winner, and a set ends exactly when the league's rules say so.
 8. On the score sheet, each of a team's points in a set appears exactly once in its rows.
 9. A team's players' rallies add up to six times the rallies played, and each rally is one serve, by
    the player shown as next server before it.
-10. The sheet lists every accepted substitution and timeout exactly once, and a refused entry leaves
-    no trace.
+10. The sheet lists every accepted substitution, injury and timeout exactly once, and a refused entry
+    leaves no trace.
+11. An injury never changes how many substitutions a team has left.
+12. A hurt player is never on court again in that set.
 
 ## Other rules
 - No rally is needed between two libero swaps, and a swap never counts as a substitution.
-- An injury makes no exception: nobody may change her place, or go over the limit on substitutions.
+- An injury is accepted whatever the limit on substitutions or strict pairs would say, and even if a
+  substitution was possible. With strict pairs, its place then has no more substitutions in the set.
+- A libero can't be in an injury. Neither can the player she has replaced, until the libero goes out.
 - A team may name several liberos for a set, and one is on court at a time. One may replace another
   directly, and they share the one serving place, which the first libero to serve fixes.
 - A libero can't start, and can't be in a substitution. Neither can the player she has replaced,
@@ -29,7 +37,7 @@ None.
   and moves nobody. Until then it's listed among the changes allowed.
 - When a second libero comes in for a different player, the first one's spell on the sheet ends, and
   the new spell names that different player.
-- Places, liberos, substitutions and timeouts all start afresh in each set.
+- Places, liberos, substitutions, injuries and timeouts all start afresh in each set.
 - The first serve isn't checked against the previous set's, since leagues differ on when to toss.
 - A second lineup before a set's first serve replaces the first.
 - A match with an even number of sets can be drawn. Nothing is accepted after the match is over.
