@@ -34,6 +34,7 @@ pub type Court {
   pub readonly rotation: Place = 0,         // the place that's at position 1
   pub readonly places: Map<Player, Place>,  // the place of everyone who has played in this set
   pub readonly substitutions: List<Swap> = [],
+  pub readonly injuries: List<Swap> = [],  // In each, the outgoing player was hurt.
   pub readonly libero: Libero = :off_court,
   pub readonly libero_serving_place: Place? = none,  // set by a libero's first serve
 }
@@ -134,6 +135,7 @@ pub fn Court.new(roster: Set<Player>, lineup: Lineup) -> Court fails Refusal {
 pub fn Court.is_unchanged(self) -> Bool {
   @rotation == 0
     and @substitutions.is_empty()
+    and @injuries.is_empty()
     and @libero is :off_court
     and @libero_serving_place is none
 }
@@ -213,6 +215,39 @@ pub fn Court.place_held_by(self, player: Player) -> Place? {
   if @holders[place] == player { place } else { none }
 }
 
+fn Court.is_hurt(self, player: Player) -> Bool {
+  @injuries.any(injury => injury.outgoing == player)
+}
+
+fn Court.has_had_injury(self, place: Place) -> Bool {
+  @injuries.any(injury => @places.get(injury.outgoing) == place)
+}
+
+// Why this player can't take over that one's place, or none if she can. These reasons hold in any
+// league, and for an injury as much as for a substitution.
+fn Court.takeover_refusal(self, swap: Swap) -> Refusal? {
+  Swap { incoming, outgoing } = swap
+  if not @roster.has(incoming) { return :not_on_roster(incoming) }
+  if @is_hurt(incoming) { return :hurt(incoming) }
+  for player in [incoming, outgoing] {
+    if @lineup.liberos.has(player) { return :libero_in_substitution(player) }
+    if @replaced_by_libero() == player { return :replaced_by_libero(player) }
+  }
+
+  if @place_held_by(incoming) is not none { return :already_on_court(incoming) }
+  place = @place_held_by(outgoing) else return :not_on_court(outgoing)
+
+  // This is the position that `may_substitute` asks for.
+  spec position = @position_of_place(place)
+  prove @place_at(position) == place and @player_at(position) == outgoing
+
+  if @places.get(incoming) is some(original) and original != place {
+    return :wrong_place(incoming, @holders[original])
+  }
+
+  none
+}
+
 // This is none if the league has no limit.
 pub fn Court.substitutions_left(self, league: League) -> Int? {
   claim if league.substitutions is some(limit) {
@@ -271,30 +306,16 @@ pub fn Court.substitution_refusal(self, league: League, swap: Swap) -> Refusal? 
     (result is none) == (is_legal and @fits_strict_pair(swap))
   }
 
-  Swap { incoming, outgoing } = swap
-  if not @roster.has(incoming) { return :not_on_roster(incoming) }
-  for player in [incoming, outgoing] {
-    if @lineup.liberos.has(player) { return :libero_in_substitution(player) }
-    if @replaced_by_libero() == player { return :replaced_by_libero(player) }
-  }
-
-  if @place_held_by(incoming) is not none { return :already_on_court(incoming) }
-  place = @place_held_by(outgoing) else return :not_on_court(outgoing)
-
-  // This is the position that `may_substitute` asks for.
-  spec position = @position_of_place(place)
-  prove @place_at(position) == place and @player_at(position) == outgoing
-
-  if @places.get(incoming) is some(original) and original != place {
-    return :wrong_place(incoming, @holders[original])
-  }
-
-  if league.pairs == :strict and @strict_pair_refusal(place, swap) is some(reason) { return reason }
+  if @takeover_refusal(swap) is some(reason) { return reason }
+  if league.pairs == :strict and @strict_pair_refusal(swap) is some(reason) { return reason }
   if @substitutions_left(league) is some(left) and left <= 0 { return :no_substitutions_left }
   none
 }
 
-fn Court.strict_pair_refusal(self, place: Place, swap: Swap) -> Refusal? {
+fn Court.strict_pair_refusal(self, swap: Swap) -> Refusal? {
+  place = @place_held_by(swap.outgoing) else panic("the outgoing player is on court")
+  if @has_had_injury(place) { return :pair_ended_by_injury(swap.outgoing) }
+
   starter = @lineup.starters[place]
   if @substitutions.any(earlier => earlier.incoming == starter) {
     return :pair_is_finished(starter)
@@ -326,6 +347,20 @@ pub fn Court.substitute(edit self, league: League, swap: Swap) fails Refusal {
   @holders[place] = swap.incoming
   @places[swap.incoming] = place
   @substitutions.push(swap)
+}
+
+// Why this hurt player can't be replaced by this one, or none if she can. The league has no say.
+pub fn Court.injury_refusal(self, swap: Swap) -> Refusal? {
+  reason = try @takeover_refusal(swap)
+  if reason is :libero_in_substitution(libero) { :libero_in_injury(libero) } else { reason }
+}
+
+pub fn Court.replace_hurt_player(edit self, swap: Swap) fails Refusal {
+  if @injury_refusal(swap) is some(reason) { fail reason }
+  place = @place_held_by(swap.outgoing) else panic("the outgoing player is on court")
+  @holders[place] = swap.incoming
+  @places[swap.incoming] = place
+  @injuries.push(swap)
 }
 
 // The player who is waiting on the bench while a libero stands in for her.

@@ -15,7 +15,10 @@ pub type Refusal =
   | wrong_place(incoming: Player, holder: Player)
   | only_starter_returns(starter: Player, outgoing: Player)
   | pair_is_finished(starter: Player)
+  | hurt(Player)
+  | pair_ended_by_injury(holder: Player)
   | libero_in_substitution(Player)
+  | libero_in_injury(Player)
   | replaced_by_libero(Player)
   | not_a_libero(Player)
   | libero_in_front_row(outgoing: Player)
@@ -40,7 +43,11 @@ pub Refusal is Shown {
         "{incoming} may only return to her original place in the order, which {holder} holds"
       :only_starter_returns(starter, outgoing) => "only {starter} may come in for {outgoing}"
       :pair_is_finished(starter) => "{starter} has been out and come back, which ends her pair"
+      :hurt(player) => "{player} was hurt, and can't come in again in this set"
+      :pair_ended_by_injury(holder) =>
+        "{holder} came in for a hurt player, so her place has no more substitutions in this set"
       :libero_in_substitution(player) => "{player} is a libero, and can't be in a substitution"
+      :libero_in_injury(player) => "{player} is a libero, and can't be in an injury entry"
       :replaced_by_libero(player) => "the libero is in for {player}, and has to go out first"
       :not_a_libero(player) => "{player} isn't a libero in this set"
       :libero_in_front_row(outgoing) => "{outgoing} is in the front row, where a libero can't play"
