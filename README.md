@@ -149,7 +149,7 @@ Start from `Scorebook`. Its `record` takes one entry, or fails with a `Refusal` 
 values, and `show_sheet` as text. Both play the whole match again from the book's `logs`.
 
 ```stet
-import club/volleyball { Both, League, Lineup, Scorebook, Sheet, Swap, Team }
+import club/volleyball { Both, Injury, League, Lineup, Score, Scorebook, Sheet, Swap, Team }
 
 test "keeping a scorebook from code" {
   hawks = Team { name: "Hawks", roster: Set.of([1, 2, 3, 4, 5, 6, 7]) }
@@ -166,7 +166,12 @@ test "keeping a scorebook from code" {
   expect game.next_server(:home) == 2
   expect game.allowed_substitutions(:home) == [Swap { incoming: 3, outgoing: 7 }]
 
+  // 7 is hurt, and 3 takes over.
+  swap = Swap { incoming: 3, outgoing: 7 }
+  book.record(:play(:injury(:home, swap)))
+
   sheet = Sheet.of(book)
+  expect sheet.sets[0].blocks.home.injuries == [Injury { swap, at: Score { ours: 1, theirs: 0 } }]
   expect sheet.sets[0].blocks.away.rows[0].marks == [:server(11), :lost_serve]
   expect sheet.players.home[3].rallies == 1
   expect volleyball.show_sheet(book).contains("Sub 7 for 3 at 1-0")

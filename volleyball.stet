@@ -55,6 +55,7 @@ pub type Row = set_sheet.Row
 pub type Mark = set_sheet.Mark
 pub type Score = set_sheet.Score
 pub type Substitution = set_sheet.Substitution
+pub type Injury = set_sheet.Injury
 pub type Spell = set_sheet.Spell
 pub type PlayingTimes = playing_time.PlayingTimes
 pub type PlayingTime = playing_time.PlayingTime

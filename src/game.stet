@@ -9,6 +9,7 @@ pub type Play =
   | rally(winner: Side)
   | timeout(Side)
   | substitution(Side, Swap)
+  | injury(Side, Swap)  // The outgoing player is hurt.
   | libero_in(Side, Swap)
   | libero_out(Side)
 
@@ -102,6 +103,7 @@ pub fn Game.refusal(self, play: Play) -> Refusal? {
     :rally(_) => none
     :timeout(side) => if @timeouts_left(side) == 0 { :no_timeouts_left } else { none }
     :substitution(side, swap) => @courts.of(side).substitution_refusal(@league, swap)
+    :injury(side, swap) => @courts.of(side).injury_refusal(swap)
     :libero_in(side, swap) => @courts.of(side).libero_refusal(@league, swap, side == @serving)
     :libero_out(side) => @courts.of(side).libero_out_refusal()
   }
@@ -222,6 +224,7 @@ pub fn Game.record(edit self, play: Play) fails Refusal {
     }
     :timeout(side) => @timeouts_taken.of(side) += 1
     :substitution(side, swap) => @courts.of(side).substitute(@league, swap)
+    :injury(side, swap) => @courts.of(side).replace_hurt_player(swap)
     :libero_in(side, swap) => @courts.of(side).bring_libero_in(@league, swap, side == @serving)
     :libero_out(side) => @courts.of(side).take_libero_out()
   }

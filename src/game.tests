@@ -148,3 +148,39 @@ test "the allowed changes follow the play" {
   game.sub(5, 7)
   expect game.allowed_substitutions(:home).is_empty()
 }
+
+fn Game.injury(edit self, incoming: Player, outgoing: Player) {
+  @record(:injury(:home, Swap { incoming, outgoing }))
+}
+
+test "an injury is accepted with no substitutions left, and uses none up" {
+  limit: Count = each(0, 1)
+  var game = game_of(League { substitutions: limit, pairs: each(:open, :strict) })
+  game.injury(7, 1)
+  expect game.next_server(:home) == 7
+  expect game.courts.home.substitutions_left(game.league) == limit
+}
+
+test "neither a libero nor the player she replaced is in an injury" {
+  var game = game_of()
+  game.libero(9, 6)
+  expect game.injury(8, 3) fails :libero_in_injury(8)
+  expect game.injury(7, 9) fails :libero_in_injury(9)
+  expect game.injury(7, 6) fails :replaced_by_libero(6)
+  expect game.injury(6, 3) fails :replaced_by_libero(6)
+}
+
+test "when a libero leaves, it's the replacement who returns and not the hurt player" {
+  var game = game_of(League { pairs: each(:open, :strict) })
+  game.injury(7, 5)
+  game.libero(9, 7)
+  if each(false, true) { game.record(:libero_out(:home)) }
+  game.rallies("ah")
+  expect game.courts.home.players() == [2, 3, 4, 7, 6, 1]
+}
+
+test "an injury is refused once the set is over" {
+  var game = game_of(length: SetLength { points: 2 })
+  game.rallies("hh")
+  expect game.injury(7, 3) fails :no_set_in_play
+}

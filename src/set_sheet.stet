@@ -1,5 +1,5 @@
 // One set's part of the score sheet. It's worked out by playing the set again from its log.
-import ./court { Lineup, Place, Player, Swap }
+import ./court { Court, Lineup, Place, Player, Swap }
 import ./game { Game, Play, follows, points_in, substitutions_in, timeouts_in }
 import ./league { Points }
 import ./scorebook { Scorebook }
@@ -13,13 +13,16 @@ pub type Mark =
   | lost_serve
   | side_out(Points)  // a point that won back the serve
 
-// One place in the order. Its players are the starter, and then everyone substituted into it.
+// One place in the order. Its players are the starter, and then everyone who took it over.
 pub data Row { players: List<Player>, marks: List<Mark> = [] }
 
 // The score as one team sees it.
 pub data Score { ours: Size, theirs: Size }
 
 pub data Substitution { swap: Swap, at: Score }
+
+// The swap's outgoing player was hurt.
+pub data Injury { swap: Swap, at: Score }
 
 // One libero standing in for one player. `to` is none while it's still going.
 pub data Spell { libero: Player, waiting: Player, from: Score, to: Score? = none }
@@ -28,6 +31,7 @@ pub data Spell { libero: Player, waiting: Player, from: Score, to: Score? = none
 pub data Block {
   rows: [Row; 6],
   substitutions: List<Substitution> = [],
+  injuries: List<Injury> = [],
   timeouts: List<Score> = [],
   spells: List<Spell> = [],
 }
@@ -109,10 +113,12 @@ fn Scorer.record(edit self, play: Play) {
       @last_server = if winner == @game.serving { @game.next_server(winner) } else { none }
     }
     :substitution(side, swap) => {
-      place = @game.courts.of(side).place_held_by(swap.outgoing)
-        else panic("the outgoing player is on court")
-      @blocks.of(side).rows[place].players.push(swap.incoming)
+      @blocks.of(side).add_player(@game.courts.of(side), swap)
       @blocks.of(side).substitutions.push(Substitution { swap, at: score_of(@game, side) })
+    }
+    :injury(side, swap) => {
+      @blocks.of(side).add_player(@game.courts.of(side), swap)
+      @blocks.of(side).injuries.push(Injury { swap, at: score_of(@game, side) })
     }
     :timeout(side) => @blocks.of(side).timeouts.push(score_of(@game, side))
     :libero_in(_, _) | :libero_out(_) => {}
@@ -121,6 +127,12 @@ fn Scorer.record(edit self, play: Play) {
   @game.replay(play)
   follow_libero(edit @blocks.home.spells, @game, :home)
   follow_libero(edit @blocks.away.spells, @game, :away)
+}
+
+// The court is as it stood before the swap.
+fn Block.add_player(edit self, court: Court, swap: Swap) {
+  place = court.place_held_by(swap.outgoing) else panic("the outgoing player is on court")
+  @rows[place].players.push(swap.incoming)
 }
 
 fn score_of(game: Game, side: Side) -> Score {
