@@ -21,6 +21,7 @@ pub table Action | example: Str {
   rally          | "rally Hawks"
   timeout        | "timeout Hawks"
   sub            | "sub Hawks 7 for 3"
+  injury         | "injury Hawks 8 for 3"
   libero         | "libero Hawks 9 for 5\" or \"libero Hawks out"
 }
 
@@ -170,6 +171,7 @@ fn parse_entry(action: Action, words: [Str], teams: Both<Team>) -> Entry fails M
     :rally => :play(:rally(side))
     :timeout => :play(:timeout(side))
     :sub => :play(:substitution(side, parse_swap(rest) else fail malformed))
+    :injury => :play(:injury(side, parse_swap(rest) else fail malformed))
     :libero if rest is [word] and word.equals_no_case_ascii("out") => :play(:libero_out(side))
     :libero => :play(:libero_in(side, parse_swap(rest) else fail malformed))
   }

@@ -131,6 +131,25 @@ test "a refused substitution names the right players" {
     == "the team has no substitutions left in this set"
 }
 
+test "a refused injury names the right players" {
+  text = "{started}sub Hawks 7 for 3\nlibero Hawks 9 for 6\n"
+  expect complaint(text, "injury Hawks 3") == `expected a line like "injury Hawks 8 for 3"`
+  expect complaint(text, "injury Hawks 8 for 1") == "8 is a libero, and can't be in an injury entry"
+  expect complaint(text, "injury Hawks 3 for 6")
+    == "the libero is in for 6, and has to go out first"
+  expect complaint(text, "injury Hawks 3 for 1")
+    == "3 may only return to her original place in the order, which 7 holds"
+  expect complaint(text + "INJURY hawks 3 For 7", "injury Hawks 7 for 3")
+    == "7 was hurt, and can't come in again in this set"
+  expect complaint(teams + lineups, "injury Hawks 7 for 3").starts_with("no set is being played")
+}
+
+test "a strict pair that an injury ended is explained" {
+  text = "pairs strict\n{started}sub Hawks 7 for 3\n".replace("libero 8 9", "libero 9")
+  expect complaint(text + "injury Hawks 8 for 7", "sub Hawks 3 for 8")
+    == "8 came in for a hurt player, so her place has no more substitutions in this set"
+}
+
 test "a refused libero entry names the right players" {
   expect complaint(started, "libero Hawks 7 for 6") == "7 isn't a libero in this set"
   expect complaint(started, "libero Hawks out") == "the team has no libero on court"

@@ -77,14 +77,19 @@ fn team_lines(game: Game, side: Side) -> List<Text> {
   left = court.substitutions_left(game.league).map(count => "{count}") else "no limit"
   lines.push("Substitutions left: {left}")
   if not court.substitutions.is_empty() {
-    made = court.substitutions.map(swap => "{swap.incoming} for {swap.outgoing}")
-    lines.push("Substitutions made: {made.join(", ")}")
+    lines.push("Substitutions made: {swaps_text(court.substitutions)}")
   }
+
+  if not court.injuries.is_empty() { lines.push("Injuries: {swaps_text(court.injuries)}") }
 
   changes = allowed_changes(game, side)
   lines.push(if changes.is_empty() { "Changes allowed: none" } else { "Changes allowed:" })
   for change in changes { lines.push("  {change}") }
   lines
+}
+
+fn swaps_text(swaps: [Swap]) -> Text {
+  swaps.map(swap => "{swap.incoming} for {swap.outgoing}").join(", ")
 }
 
 // The court as it looks from behind the team's own end line.
