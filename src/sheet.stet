@@ -54,6 +54,11 @@ fn block_lines(block: Block) -> List<Text> {
     lines.push("Sub {sub.swap.incoming} for {sub.swap.outgoing} at {score_text(sub.at)}")
   }
 
+  for injury in block.injuries {
+    swap = injury.swap
+    lines.push("Injury {swap.incoming} for {swap.outgoing} at {score_text(injury.at)}")
+  }
+
   for score in block.timeouts { lines.push("Timeout at {score_text(score)}") }
   for spell in block.spells {
     end = spell.to.map(score => " to {score_text(score)}") else ""
