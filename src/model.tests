@@ -25,6 +25,7 @@ data Spot {
   history: List<Int>,
   libero: Int? = none,
   libero_has_served: Bool = false,
+  hurt_here: List<Int> = [],
   marks: List<Text> = [],
 }
 
@@ -36,6 +37,7 @@ data Squad {
   score: Int = 0,
   timeouts: Int = 0,
   subs_made: List<Text> = [],
+  injuries: List<Text> = [],
   just_lost_libero: Int? = none,
   sheet_changes: List<Text> = [],  // of every kind, in the order that they began
 }
@@ -56,14 +58,26 @@ fn Squad.new(roster: [Int], lineup: [Int]) -> Squad {
   Squad { roster, starters: lineup[..6], liberos: lineup[6..], spots }
 }
 
+fn Squad.is_hurt(self, player: Int) -> Bool { @spots.any(spot => spot.hurt_here.has(player)) }
+
 fn Squad.may_sub(self, rules: Rules, incoming: Int, outgoing: Int) -> Bool {
   spot = @spots.first_where(each => each.player() == outgoing) else return false
   if not @roster.has(incoming) or @liberos.has(incoming) { return false }
   if spot.libero is not none or incoming == outgoing { return false }
   if @spots.any(other => other != spot and other.history.has(incoming)) { return false }
-  if @spots.sum(each => each.history.size - 1) == rules.substitutions { return false }
+  if @is_hurt(incoming) or @subs_made.size == rules.substitutions { return false }
+  if rules.is_strict and not spot.hurt_here.is_empty() { return false }
   if not rules.is_strict or spot.history.size == 1 { return true }
   spot.history.size == 2 and incoming == spot.history[0]
+}
+
+fn Squad.may_replace_hurt(self, incoming: Int, hurt: Int) -> Bool {
+  is_on_bench = @roster.has(incoming) and @spots.all(spot => spot.player() != incoming)
+  is_on_bench
+    and @spots.any(spot => spot.player() == hurt)
+    and not (@liberos.has(incoming) or @liberos.has(hurt))
+    and not @is_hurt(incoming)
+    and @spots.all(spot => spot.player() == hurt or not spot.history.has(incoming))
 }
 
 fn Squad.may_libero(self, rules: Rules, incoming: Int, outgoing: Int, is_serving: Bool) -> Bool {
@@ -154,7 +168,7 @@ fn pick(likely: [Int], edit rng: random.Rng) -> Int {
 
 fn Model.try_play(edit self, edit rng: random.Rng) -> (Text, Bool) {
   team = rng.below(2)
-  kind = rng.below(12)
+  kind = rng.below(13)
   if kind < 4 {
     @rally(team)
     return ("rally {names[team]}", true)
@@ -199,6 +213,18 @@ fn Model.try_play(edit self, edit rng: random.Rng) -> (Text, Bool) {
     squad.spots[at].history[0]
   } else {
     pick(squad.roster, edit rng)
+  }
+
+  if kind == 12 {
+    is_legal = squad.may_replace_hurt(incoming, outgoing)
+    if is_legal and position is some(index) {
+      squad.spots[index].history.push(incoming)
+      squad.spots[index].hurt_here.push(outgoing)
+      squad.injuries.push("{incoming} for {outgoing}")
+      squad.sheet_changes.push("Injury {incoming} for {outgoing} at {score}")
+    }
+
+    return ("injury {names[team]} {incoming} for {outgoing}", is_legal)
   }
 
   is_legal = squad.may_sub(@rules, incoming, outgoing)
@@ -315,6 +341,10 @@ fn Model.expect_same(self, book: Scorebook) {
         if squad.may_libero(@rules, incoming, outgoing, team == @serving) {
           libero_swaps.push((incoming, outgoing))
         }
+
+        // No list shows which injuries would be accepted, so each is asked about.
+        expect (game.refusal(:injury(side, Swap { incoming, outgoing })) is none)
+          == squad.may_replace_hurt(incoming, outgoing)
       }
     }
 
@@ -383,7 +413,7 @@ fn Model.blocks(self) -> Text {
       text.add("  {label} {spaced(spot.history).replace(" ", "/")}:{marks}\n")
     }
 
-    for kind in ["Sub", "Timeout", "Libero"] {
+    for kind in ["Sub", "Injury", "Timeout", "Libero"] {
       for line in squad.sheet_changes {
         if line.starts_with(kind) { text.add("  {line}\n") }
       }
@@ -434,6 +464,7 @@ fn Squad.change_lines(self, rules: Rules, is_serving: Bool) -> List<Text> {
   ]
 
   if not @subs_made.is_empty() { lines.push("Substitutions made: {@subs_made.join(", ")}") }
+  if not @injuries.is_empty() { lines.push("Injuries: {@injuries.join(", ")}") }
   var changes = offer_lines("sub", (incoming, outgoing) => @may_sub(rules, incoming, outgoing))
     + offer_lines(
       "libero",

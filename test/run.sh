@@ -63,3 +63,22 @@ expect_text out '  1: sets 1, rallies 1000000, serves 83334'
 expect_text out '  10000: sets 0, rallies 0, serves 0'
 subs=$(grep -c '^  Sub . for . at 500000-500000$' out)
 [ "$subs" = 100000 ] || { echo "expected 100000 substitutions, but got $subs"; exit 1; }
+
+# Only the roster limits injuries. Here the whole bench is hurt in turn, but for one player.
+{
+  echo 'pairs strict'
+  echo "team Hawks $(seq -s ' ' 1 10000)"
+  echo 'team Owls 1 2 3 4 5 6'
+  echo 'lineup Hawks 1 2 3 4 5 6'
+  echo 'lineup Owls 1 2 3 4 5 6'
+  echo 'serve Owls'
+  awk 'BEGIN { for (i = 7; i < 10000; i++) print "injury Hawks " i " for " (i - 1) }'
+} > hurt
+expect_exit 0 "$PROGRAM" hurt
+expect_text out 'Substitutions left: 18'
+expect_text out '9998 for 9997, 9999 for 9998'
+expect_text out 'sub 10000 for 1, 2, 3, 4 or 5'
+
+expect_exit 0 "$PROGRAM" --sheet hurt
+injuries=$(grep -c '^  Injury [0-9]* for [0-9]* at 0-0$' out)
+[ "$injuries" = 9993 ] || { echo "expected 9993 injuries, but got $injuries"; exit 1; }
