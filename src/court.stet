@@ -51,15 +51,30 @@ pub type Court {
     every player, place in old @places { @places.get(player) == place }
   }
 
-  // The list of substitutions accounts for who has a place, and for who holds it.
+  // The lists of substitutions and injuries account for who has a place, and for who holds it.
   claim every swap in @substitutions {
     @places.get(swap.incoming) is some(place) and @places.get(swap.outgoing) == place
   }
-  claim every player, place in @places { player == @lineup.starters[place] or @has_come_in(player) }
-  claim every player, place in @places { player == @holders[place] or @has_gone_out(player) }
+  claim every swap in @injuries {
+    @places.get(swap.incoming) is some(place) and @places.get(swap.outgoing) == place
+  }
+  claim every player, place in @places {
+    player == @lineup.starters[place] or @has_come_in(player) or @has_replaced_hurt(player)
+  }
+  claim every player, place in @places {
+    player == @holders[place] or @has_gone_out(player) or @was_hurt(player)
+  }
   claim every place: Place {
     starter = @lineup.starters[place]
-    if @holders[place] == starter { @has_gone_out(starter) == @has_come_in(starter) }
+    if @holders[place] == starter and not @shares_place_with_hurt(starter) {
+      @has_gone_out(starter) == @has_come_in(starter)
+    }
+  }
+
+  // A hurt player isn't on court, and isn't waiting behind a libero either.
+  claim every injury in @injuries {
+    not @holders.has(injury.outgoing)
+      and every position: Position { @player_at(position) != injury.outgoing }
   }
 
   // The team has six different players on court, all from its roster.
@@ -85,6 +100,18 @@ pub spec fn Court.has_gone_out(self, player: Player) -> Bool {
   any swap in @substitutions { swap.outgoing == player }
 }
 
+pub spec fn Court.has_replaced_hurt(self, player: Player) -> Bool {
+  any injury in @injuries { injury.incoming == player }
+}
+
+pub spec fn Court.was_hurt(self, player: Player) -> Bool {
+  any injury in @injuries { injury.outgoing == player }
+}
+
+pub spec fn Court.shares_place_with_hurt(self, player: Player) -> Bool {
+  any injury in @injuries { @places.get(injury.outgoing) == @places.get(player) }
+}
+
 fn is_front_row(position: Position) -> Bool { position is 2..=4 }
 
 // Six different starters from the roster, and liberos from the rest of it.
@@ -108,6 +135,7 @@ pub spec fn starts_from(court: Court, roster: Set<Player>, lineup: Lineup) -> Bo
     and (every player, place in court.places { player == lineup.starters[place] })
     and court.rotation == 0
     and court.substitutions.is_empty()
+    and court.injuries.is_empty()
     and court.libero is :off_court
     and court.libero_serving_place is none
 }
@@ -223,9 +251,25 @@ fn Court.has_had_injury(self, place: Place) -> Bool {
   @injuries.any(injury => @places.get(injury.outgoing) == place)
 }
 
+// These are all the conditions for an injury. A substitution only adds to them.
+pub spec fn Court.may_take_over(self, swap: Swap) -> Bool {
+  is_from_bench = @roster.has(swap.incoming)
+    and not @lineup.liberos.has(swap.incoming)
+    and not @holders.has(swap.incoming)
+  takes_own_place = any position: Position {
+    @player_at(position) == swap.outgoing
+      and not @has_libero_at(position)
+      and (@places.get(swap.incoming) else @place_at(position)) == @place_at(position)
+  }
+
+  is_from_bench and takes_own_place and not @was_hurt(swap.incoming)
+}
+
 // Why this player can't take over that one's place, or none if she can. These reasons hold in any
 // league, and for an injury as much as for a substitution.
 fn Court.takeover_refusal(self, swap: Swap) -> Refusal? {
+  claim (result is none) == @may_take_over(swap)
+
   Swap { incoming, outgoing } = swap
   if not @roster.has(incoming) { return :not_on_roster(incoming) }
   if @is_hurt(incoming) { return :hurt(incoming) }
@@ -237,7 +281,7 @@ fn Court.takeover_refusal(self, swap: Swap) -> Refusal? {
   if @place_held_by(incoming) is not none { return :already_on_court(incoming) }
   place = @place_held_by(outgoing) else return :not_on_court(outgoing)
 
-  // This is the position that `may_substitute` asks for.
+  // This is the position that `may_take_over` asks for.
   spec position = @position_of_place(place)
   prove @place_at(position) == place and @player_at(position) == outgoing
 
@@ -261,34 +305,28 @@ pub fn Court.substitutions_left(self, league: League) -> Int? {
 
 // With open pairs, these are all the conditions. Strict pairs only add to them.
 pub spec fn Court.may_substitute(self, league: League, swap: Swap) -> Bool {
-  is_from_bench = @roster.has(swap.incoming)
-    and not @lineup.liberos.has(swap.incoming)
-    and not @holders.has(swap.incoming)
-  takes_own_place = any position: Position {
-    @player_at(position) == swap.outgoing
-      and not @has_libero_at(position)
-      and (@places.get(swap.incoming) else @place_at(position)) == @place_at(position)
-  }
-
   is_within_limit = if league.substitutions is some(limit) { @substitutions.size < limit }
-  is_from_bench and takes_own_place and is_within_limit
+  @may_take_over(swap) and is_within_limit
 }
 
 // Either a starter goes out for the first time, or she comes back for the player who replaced her.
+// Neither can happen in a place that has had an injury.
 pub spec fn Court.fits_strict_pair(self, swap: Swap) -> Bool {
   Swap { incoming, outgoing } = swap
   opens_pair = @lineup.starters.has(outgoing) and not @has_gone_out(outgoing)
   closes_pair = @lineup.starters.has(incoming)
     and @substitutions.has(Swap { incoming: outgoing, outgoing: incoming })
-  opens_pair or closes_pair
+  (opens_pair or closes_pair) and not @shares_place_with_hurt(outgoing)
 }
 
 // Each substitution was of a starter and a substitute, and nobody has come in or gone out twice.
-// So a starter who has come back still holds her place.
+// So a starter who has come back still holds her place, unless she was hurt.
 pub spec fn Court.has_strict_pairs(self) -> Bool {
   every at, swap in @substitutions {
     @lineup.starters.has(swap.incoming) != @lineup.starters.has(swap.outgoing)
-      and (if @lineup.starters.has(swap.incoming) { @holders.has(swap.incoming) })
+      and (if @lineup.starters.has(swap.incoming) {
+        @holders.has(swap.incoming) or @was_hurt(swap.incoming)
+      })
       and every before in 0..at {
         earlier = @substitutions[before]
         earlier.incoming != swap.incoming and earlier.outgoing != swap.outgoing
@@ -351,11 +389,21 @@ pub fn Court.substitute(edit self, league: League, swap: Swap) fails Refusal {
 
 // Why this hurt player can't be replaced by this one, or none if she can. The league has no say.
 pub fn Court.injury_refusal(self, swap: Swap) -> Refusal? {
+  claim (result is none) == @may_take_over(swap)
+
   reason = try @takeover_refusal(swap)
   if reason is :libero_in_substitution(libero) { :libero_in_injury(libero) } else { reason }
 }
 
 pub fn Court.replace_hurt_player(edit self, swap: Swap) fails Refusal {
+  claim fails == ((old self).injury_refusal(swap) is not none)
+  claim if fails { identical(self, old self) }
+  claim if succeeds {
+    is_swapped(old self, self, swap) and @injuries == old @injuries + [swap]
+  }
+
+  claim if (old self).has_strict_pairs() { @has_strict_pairs() }
+
   if @injury_refusal(swap) is some(reason) { fail reason }
   place = @place_held_by(swap.outgoing) else panic("the outgoing player is on court")
   @holders[place] = swap.incoming

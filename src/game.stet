@@ -90,6 +90,10 @@ pub fn Game.refusal(self, play: Play) -> Refusal? {
     (result is none) == (court.may_substitute(@league, swap) and fits_pair)
   }
 
+  claim if play is :injury(side, swap) and @winner() is none {
+    (result is none) == @courts.of(side).may_take_over(swap)
+  }
+
   claim if play is :libero_in(side, swap) and @winner() is none {
     (result is none) == @courts.of(side).may_bring_libero_in(@league, swap, side == @serving)
   }
@@ -140,15 +144,17 @@ pub spec fn follows(before: Game, after: Game, play: Play) -> Bool {
     }
 }
 
-// Each point, timeout and substitution is counted once, for the right team.
+// Each point, timeout, substitution and injury is counted once, for the right team.
 spec fn is_counted(before: Game, after: Game, play: Play, side: Side) -> Bool {
   points = if play == :rally(side) { 1 } else { 0 }
   timeouts = if play == :timeout(side) { 1 } else { 0 }
   swaps: [Swap] = if play is :substitution(team, swap) and team == side { [swap] } else { [] }
+  injuries: [Swap] = if play is :injury(team, swap) and team == side { [swap] } else { [] }
 
   after.score.of(side) == before.score.of(side) + points
     and after.timeouts_taken.of(side) == before.timeouts_taken.of(side) + timeouts
     and after.courts.of(side).substitutions == before.courts.of(side).substitutions + swaps
+    and after.courts.of(side).injuries == before.courts.of(side).injuries + injuries
 }
 
 // A team rotates exactly when it wins back the serve. Otherwise only its own changes move anyone.
@@ -159,13 +165,15 @@ spec fn has_moved(before: Court, after: Court, play: Play, side: Side, had_serve
       // This covers the player who is waiting behind a libero too.
       holder = before.holders[place]
       after.holders[place] == match play {
-        :substitution(team, swap) if team == side and holder == swap.outgoing => swap.incoming
+        :substitution(team, swap) | :injury(team, swap)
+          if team == side and holder == swap.outgoing => swap.incoming
         else => holder
       }
     }
     and match play {
       :rally(_) if rotates => is_rotated(before, after)
-      :substitution(team, swap) if team == side => is_swapped(before, after, swap)
+      :substitution(team, swap) | :injury(team, swap) if team == side =>
+        is_swapped(before, after, swap)
       :libero_in(team, swap) if team == side => has_libero_swapped(before, after, swap)
       :libero_out(team) if team == side => every position: Position {
         after.player_at(position) == before.holder_at(position)
@@ -214,6 +222,14 @@ pub fn Game.record(edit self, play: Play) fails Refusal {
     @courts.of(winner).player_at(1) == (old self).next_server(winner)
   }
 
+  // An injury never changes how many substitutions a team has left.
+  claim if play is :injury(_, _) {
+    every side: Side {
+      @courts.of(side).substitutions_left(@league)
+        == (old self).courts.of(side).substitutions_left(old @league)
+    }
+  }
+
   if @refusal(play) is some(reason) { fail reason }
   match play {
     :rally(winner) => {
@@ -246,12 +262,17 @@ pub spec fn substitutions_in(plays: [Play], side: Side) -> [Swap] {
   })
 }
 
-// The set's points, timeouts and substitutions are just those among these plays.
+pub spec fn injuries_in(plays: [Play], side: Side) -> [Swap] {
+  plays.flat_map(play => if play is :injury(team, swap) and team == side { [swap] } else { [] })
+}
+
+// The set's points, timeouts, substitutions and injuries are just those among these plays.
 pub spec fn Game.adds_up_to(self, plays: [Play]) -> Bool {
   every side: Side {
     @score.of(side) == points_in(plays, side)
       and @timeouts_taken.of(side) == timeouts_in(plays, side)
       and @courts.of(side).substitutions == substitutions_in(plays, side)
+      and @courts.of(side).injuries == injuries_in(plays, side)
   }
 }
 
