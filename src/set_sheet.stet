@@ -1,6 +1,6 @@
 // One set's part of the score sheet. It's worked out by playing the set again from its log.
 import ./court { Court, Lineup, Place, Player, Swap }
-import ./game { Game, Play, follows, points_in, substitutions_in, timeouts_in }
+import ./game { Game, Play, follows, injuries_in, points_in, substitutions_in, timeouts_in }
 import ./league { Points }
 import ./scorebook { Scorebook }
 import ./sides { Both, Side }
@@ -51,12 +51,14 @@ spec fn Block.has_points(self, total: Int) -> Bool {
   every score: Int { @times_marked(score) == Int(1 <= score <= total) }
 }
 
-// The sheet has each of these plays' points, substitutions and timeouts once, and no others.
+// The sheet has each of these plays' points, substitutions, injuries and timeouts once, and no
+// others.
 pub spec fn SetSheet.accounts_for(self, plays: [Play]) -> Bool {
   every side: Side {
     block = @blocks.of(side)
     block.has_points(points_in(plays, side))
       and block.substitutions.map(sub => sub.swap) == substitutions_in(plays, side)
+      and block.injuries.map(injury => injury.swap) == injuries_in(plays, side)
       and block.timeouts.size == timeouts_in(plays, side)
   }
 }
@@ -85,6 +87,9 @@ type Scorer {
   claim every side: Side { @blocks.of(side).has_points(@game.score.of(side)) }
   claim every side: Side {
     @blocks.of(side).substitutions.map(sub => sub.swap) == @game.courts.of(side).substitutions
+  }
+  claim every side: Side {
+    @blocks.of(side).injuries.map(injury => injury.swap) == @game.courts.of(side).injuries
   }
   claim every side: Side {
     @blocks.of(side).timeouts.size == @game.timeouts_taken.of(side)
