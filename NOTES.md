@@ -26,9 +26,7 @@
 
 ## Other rules
 - No rally is needed between two libero swaps, and a swap never counts as a substitution.
-- An injury is accepted whatever the limit on substitutions or strict pairs would say, and even if a
-  substitution was possible. With strict pairs, its place then has no more substitutions in the set.
-- A libero can't be in an injury. Neither can the player she has replaced, until the libero goes out.
+- The player whom a libero has replaced can't be in an injury entry until the libero goes out.
 - A team may name several liberos for a set, and one is on court at a time. One may replace another
   directly, and they share the one serving place, which the first libero to serve fixes.
 - A libero can't start, and can't be in a substitution. Neither can the player she has replaced,

@@ -87,6 +87,7 @@ Then come the two teams, and the entries. Every set begins with both lineups and
 | `rally Owls` | The Owls won a rally |
 | `timeout Hawks` | The Hawks took a timeout |
 | `sub Hawks 7 for 3` | 7 comes in, and 3 goes out |
+| `injury Hawks 8 for 3` | 3 is hurt, and 8 takes over where she stood. See below |
 | `libero Hawks 9 for 5` | The libero 9 comes in for 5. If a libero was in for someone else, that player returns |
 | `libero Hawks out` | The libero leaves, and the player she replaced returns |
 | `# A comment` | This may also follow an entry, with a space on each side of the `#` |
@@ -97,6 +98,19 @@ serves, so its first server is the second number in its lineup.
 
 When a rotation would take the libero to the front row, she leaves without an entry, and the player
 she replaced returns. NOTES.md has the finer rules.
+
+## Injuries
+An injury isn't a substitution, and uses none up. It's accepted whatever the limit or strict pairs
+would say, and even if a substitution was possible. The hurt player has to be on court, and neither
+player may be a libero. Anyone else on the bench may come in, but a player who has already played in
+the set returns only to her own place in the order.
+
+The hurt player can't come in again until the next set. With open pairs, her replacement can be
+substituted like anyone else. With strict pairs, that place has no more substitutions in the set,
+though it may have another injury. A libero may stand in for the replacement as usual.
+
+The report lists a team's injuries in this set, as in `Injuries: 8 for 3, 10 for 5`. "Changes allowed"
+never lists one.
 
 ## The score sheet
 `tmp/main --sheet examples/match.txt` prints the sheet instead of the report, at any point in a match.
@@ -113,8 +127,8 @@ has had its `serve` has a block for each team, home first:
       Sub 7 for 3 at 1-1
       Libero 9 for 6 from 0-0
 
-Rows I to VI are the places, in the lineup's order. Each names its starter and then everyone
-substituted into it, but never a libero. Its marks follow.
+Rows I to VI are the places, in the lineup's order. Each names its starter and then everyone who came
+into it by a substitution or an injury, but never a libero. Its marks follow.
 
 | Mark | Meaning |
 |-|-|
@@ -123,9 +137,10 @@ substituted into it, but never a libero. Its marks follow.
 | `x` | A rally lost on serve |
 | `(2)` | A point that won back the serve. It's in the row that rotates to serve, even if it ends the set |
 
-Under the rows come the substitutions, the timeouts and the libero spells, with this team's points
-first in every score. A spell is one libero standing in for one player. It gets its `to` when she goes
-out, moves, gives way to another libero or rotates off, or when the set ends.
+Under the rows come the substitutions, the injuries (`Injury 8 for 3 at 4-2`), the timeouts and the
+libero spells, with this team's points first in every score. A spell is one libero standing in for one
+player. It gets its `to` when she goes out, moves, gives way to another libero or rotates off, or when
+the set ends.
 
 The sheet ends with each team's whole roster, and its totals for the match:
 
@@ -184,18 +199,23 @@ These are proved of the library, for every league and every series of entries:
   roster, and any liberos from the rest. A second one replaces the first. A first serve is accepted
   exactly when both teams have handed one in for that set.
 - The set then starts at 0 to 0, with the side named serving, each team standing as its lineup says,
-  and no places, substitutions, timeouts or libero carried over.
+  and no places, substitutions, injuries, timeouts or libero carried over.
 - Each team always has six different players from its roster on court.
 - A team rotates, one position clockwise, exactly when it wins back the serve. The player named as
   its next server is the one who then stands at position 1.
 - A player keeps one place in the order for the whole set, and returns only to that place.
-- Under strict pairs, every substitution is of a starter and her one substitute, and nobody comes in
-  twice or goes out twice.
+- Under strict pairs, every substitution is of a starter and her one substitute, and nobody is
+  substituted in twice or out twice. A place that has had an injury has no more substitutions.
 - A libero is never in the front row. She serves only if the league allows it, and from one place.
 - Every substitution and timeout is counted, and no team goes over the league's limits.
 - During a set, a timeout, a libero swap or a substitution, under open or strict pairs, is accepted
   exactly when it's legal. `libero out` is accepted exactly when a libero is on court or has just
   rotated off.
+- During a set, an injury is accepted exactly when the hurt player is on court, neither player is a
+  libero, and the replacement is on the bench, hasn't been hurt and has had no other place in the set.
+  She then stands where the hurt player stood, and nobody else moves.
+- An injury never changes how many substitutions a team has left, and a hurt player is never on court
+  again in that set.
 - The lists of allowed substitutions and libero swaps hold exactly those that would be accepted. An
   entry that's refused changes nothing.
 - A rally gives its winner one point and the serve. A set ends exactly when its length, a lead of two
@@ -203,8 +223,8 @@ These are proved of the library, for every league and every series of entries:
 - A match ends after its last set, or as soon as it's decided unless the league plays all its sets.
   The team with more sets wins, it's drawn only if they're level, and nothing is accepted after it.
 - In the sheet's values, each of a team's points in a set is in its rows exactly once. Its accepted
-  substitutions are listed once each, in order, and as many timeouts as it took. A refused entry
-  leaves no trace.
+  substitutions and injuries are listed once each, in order, and as many timeouts as it took. A
+  refused entry leaves no trace.
 - A team's players' rallies add up to six times the rallies played, and the two teams' serves to the
   rallies played. A player has one serve for each rally before which she was the next server.
 
@@ -215,7 +235,7 @@ The proofs stop short of the rest of the sheet, and of most of the text:
   it names, and isn't skipped as a comment, is only tested.
 - **The report.** It's proved that a team's allowed changes include `libero out` exactly when that
   would be accepted, and that grouping the other changes by player drops none and adds none. Turning
-  the scores, courts, servers and changes into the printed page is only tested.
+  the scores, courts, servers, changes and injuries into the printed page is only tested.
 - **The sheet.** Which row a point is in and which kind it is, the other marks, the players named in a
   row, the score beside each change, the libero spells, each player's own sets and rallies, and the
   printed page are only tested. So is that working out the sheet never stops at a `panic`.
