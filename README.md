@@ -204,9 +204,10 @@ These are proved of the library, for every league and every series of entries:
 - A team rotates, one position clockwise, exactly when it wins back the serve. The player named as
   its next server is the one who then stands at position 1.
 - A player keeps one place in the order for the whole set, and returns only to that place.
-- Under strict pairs, every substitution is of a starter and her one substitute, and nobody is
-  substituted in twice or out twice. A place that has had an injury has no more substitutions.
-- A libero is never in the front row. She serves only if the league allows it, and from one place.
+- Under strict pairs, every substitution is of a starter and her one substitute, nobody is substituted
+  in twice or out twice, and a place that has had an injury has no more substitutions in that set.
+- A libero is never in the front row. She serves only if the league allows it, and from just one
+  place in the order in each set.
 - Every substitution and timeout is counted, and no team goes over the league's limits.
 - During a set, a timeout, a libero swap or a substitution, under open or strict pairs, is accepted
   exactly when it's legal. `libero out` is accepted exactly when a libero is on court or has just
@@ -228,23 +229,25 @@ These are proved of the library, for every league and every series of entries:
 - A team's players' rallies add up to six times the rallies played, and the two teams' serves to the
   rallies played. A player has one serve for each rally before which she was the next server.
 
-The proofs stop short of the rest of the sheet, and of most of the text:
-- **Reading.** It's proved that a line that fails changes nothing, and that no line changes an open
-  book's league or teams, or undoes a finished set. An entry that's read goes to the book just once,
-  and the line fails if the book refuses it. That a line is read as the setting, team or entry that
-  it names, and isn't skipped as a comment, is only tested.
+The proofs leave these gaps:
+- **Crashes.** The rules above hold for every call that returns. That recording an entry, or working
+  out the report or the sheet, never stops at a `panic` is only tested.
+- **Reading.** It's proved that a line fails if the book refuses its entry, and that a line that fails
+  changes nothing. Once both teams are listed, no line changes the league or the teams, or undoes a
+  finished set. That each line is read as what it says, and that an accepted line takes effect in the
+  match, is only tested.
 - **The report.** It's proved that a team's allowed changes include `libero out` exactly when that
-  would be accepted, and that grouping the other changes by player drops none and adds none. Turning
-  the scores, courts, servers, changes and injuries into the printed page is only tested.
-- **The sheet.** Which row a point is in and which kind it is, the other marks, the players named in a
-  row, the score beside each change, the libero spells, each player's own sets and rallies, and the
-  printed page are only tested. So is that working out the sheet never stops at a `panic`.
+  would be accepted. That the report shows the library's lists of allowed substitutions and libero
+  swaps is only tested, as is the rest of the printed page.
+- **The sheet.** Only the last two rules above are proved. The rest is only tested: who served first,
+  which row a point is in and which kind it is, the other marks, the players named in a row, the score
+  beside each change, the libero spells, each player's own sets and rallies, and the printed page.
 
-These are tested by examples, and by random matches against a separate, plain model. Those have random
-rosters and up to three liberos a team, and try every kind of entry, legal or not, before, during and
-after each set. The whole report and the whole sheet are compared with the model's after every line,
-and so is what the command prints at a random point. The reason that's given for a refusal is tested
-by examples, as are the exit codes.
+The gaps are tested by examples, and by random matches against a separate, plain model. The matches
+have random rosters and up to three liberos a team, and try every kind of entry, legal or not, before,
+during and after each set. The whole report and the whole sheet are compared with the model's after
+every line, and so is what the command prints at a random point. The reason that's given for a refusal
+is tested by examples, as are the exit codes.
 
 The claims speak of a court through `Court.player_at`, and of a side through `Both.of`, so read those
 as part of them. A caller who builds a `Game` without a `Scorebook` has to give it unplayed courts,
