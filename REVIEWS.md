@@ -51,3 +51,54 @@ program.
   "goes to the book just once".
 - The report lists the other team's allowed substitutions.
 - The sheet says that the home team served first in every set.
+
+## 2027-01-08, at 1172a01 (a second look, where the first didn't)
+**One small bug found.** No wrong score, court or sheet was seen.
+
+### Bug: a Turkish team name isn't recognised in another case
+
+    team VakıfBank 1 2 3 4 5 6
+    team Owls 1 2 3 4 5 6
+    lineup VAKIFBANK 1 2 3 4 5 6
+
+- **The right answer:** the lineup is accepted, with exit code 0. NOTES.md says "Words and team names
+  may be in any case", and VAKIFBANK is VakıfBank in capitals.
+- **What it did:** it exited with 1, and said "line 3: there's no team called VAKIFBANK". `İzmir` and
+  `izmir` fail in the same way. It also accepts `VakıfBank` and `VAKIFBANK` as two different teams,
+  though it refuses `Hawks` and `HAWKS`.
+- The scorer is told, and can carry on by spelling the name as in its `team` line. `Fenerbahçe`,
+  `Gießen`, `Peña` and `Зенит` all work in capitals.
+
+### What was tried
+- Whether a refusal's reason is true. In 600 random matches, about 69,000 changes were refused, for 16
+  different reasons. Each reason was true of the court and named the right players, and each "Before
+  line" page was exactly the report without that line. A substitution or a libero swap was accepted
+  exactly when the printed page offered it.
+- The tickets' promises that old scorebooks keep their answers. 2,700 scorebooks without an injury gave
+  the same output and exit code as the programs from before the sheet (4054310, the report only) and
+  before injuries (35331ff). Listing the teams the other way round changed no team's block.
+- Team names in several alphabets, with combining accents, curly apostrophes and invisible characters.
+  Malformed set lengths, a one-set match, and settings and shirt numbers of 2^63 - 1.
+- A file reached through a link, a broken link and a loop of links. One replaced while it was being
+  read, one cut at every byte, and one sent a byte at a time. A 50 MB comment, closed input and output,
+  odd file names, and the report appended to its own scorebook.
+- The library from another project, in 500 random matches. Copies kept for undo never changed, a
+  roster's order changed neither page, and a book rebuilt from its `logs` had the same sheet.
+
+### For the owner to decide
+The six cases above still stand. These are new, and none is counted as a bug.
+
+1. **A team name that ends in a number adds a player, with no warning.** README.md asks for one word,
+   but `team Club 14 1 2 3 4 5 6 7` is read as the team Club, with a player 14. The report then offers
+   `sub 14 for 1, 2, 3, 4, 5 or 6`.
+2. **`libero out` is refused if she rotated off on a set's last rally.** With `sets 2/2 2 2` and the
+   Hawks serving, enter `libero Hawks 9 for 5`, `rally Hawks`, `rally Owls`, `rally Hawks` and
+   `libero Hawks out`. The answer is "no set is being played". NOTES.md says that the line is accepted
+   "once before the next rally", and README.md says so only "during a set". The sheet is right without it.
+3. **A last line that's cut short can be taken for another entry.** If `sub Hawks 7 for 12` loses its
+   last digit and 1 is on court, 7 comes in for 1. A last line needs no line break, so nothing warns.
+4. **Names that look the same can differ.** `Mary’s` doesn't match `Mary's`, and a zero-width space
+   spoils a match too. The message is "there's no team called", with what looks like the right
+   name. `ΟΛΥΜΠΙΑΚΟΣ` doesn't match `Ολυμπιακός` either, though Greek capitals drop their accents.
+5. **The library's `Reader` refuses a byte order mark,** which the command skips. A caller who passes
+   on such a file's first line, `# rules`, is told that a line can't begin with "#".
