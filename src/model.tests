@@ -104,7 +104,7 @@ fn Squad.clear_libero(edit self) {
 
 data Model {
   rules: Rules,
-  squads: List<Squad>,  // Between sets, these only serve to make up plays that have to be refused.
+  squads: List<Squad>,  // Between sets, these are as the last set left them.
   serving: Int = 0,
   served_first: Int = 0,
   is_playing: Bool = false,
@@ -267,15 +267,21 @@ fn Model.try_serve(edit self, team: Int) -> (Text, Bool) {
   ("serve {names[team]}", is_legal)
 }
 
+// The only play that's legal is to write down, once, that the last rally took a libero off.
+fn Model.try_play_outside_set(edit self, edit rng: random.Rng) -> (Text, Bool) {
+  var scratch = copy self
+  outs = names.map(name => "libero {name} out")
+  line = if rng.below(2) == 0 { outs[rng.below(2)] } else { scratch.try_play(edit rng).0 }
+  team = outs.find(line) else return (line, false)
+  (line, @squads[team].just_lost_libero.take() is not none)
+}
+
 // Tries a random entry, of any kind at any time. Returns its line, and whether it was legal.
 fn Model.step(edit self, edit rng: random.Rng) -> (Text, Bool) {
-  kind = rng.below(if @is_playing { 40 } else { 4 })
+  kind = rng.below(if @is_playing { 40 } else { 5 })
   if kind < 2 { return @try_lineup(edit rng) }
   if kind == 2 { return @try_serve(rng.below(2)) }
-  if not @is_playing {
-    var scratch = copy self
-    return (scratch.try_play(edit rng).0, false)
-  }
+  if not @is_playing { return @try_play_outside_set(edit rng) }
 
   tried = @try_play(edit rng)
   if @is_set_over() {
