@@ -13,8 +13,8 @@
 3. A returning player enters only in her original place in the order, even for a hurt player.
 4. A libero is never in the front row.
 5. No team gets more substitutions or timeouts than the league allows.
-6. The changes shown as allowed are exactly those that would be accepted, apart from injuries, which
-   are never shown. An entry that's refused changes nothing.
+6. During a set, the changes shown as allowed are exactly those that would be accepted, apart from
+   injuries, which are never shown. An entry that's refused changes nothing.
 7. Each rally gives one point to its winner, and a set ends exactly when the league's rules say so.
 8. On the score sheet, each of a team's points in a set appears exactly once in its rows.
 9. A team's players' rallies add up to six times the rallies played, and each rally is one serve, by
@@ -23,6 +23,7 @@
     leaves no trace.
 11. An injury never changes how many substitutions a team has left.
 12. A hurt player is never on court again in that set.
+13. Nothing entered after a set ends changes that set's score or its part of the sheet.
 
 ## Other rules
 - No rally is needed between two libero swaps, and a swap never counts as a substitution.
@@ -33,12 +34,15 @@
   until the libero goes out. Starting liberos are entered after the `serve` line.
 - After a libero rotates off by herself, `libero TEAM out` is accepted once before the next rally,
   and moves nobody. Until then it's listed among the changes allowed.
+- If she rotates off on a set's last rally, that line is accepted once before the next `serve`, even if
+  the match is over. It isn't listed, and changes neither the report nor the sheet.
 - When a second libero comes in for a different player, the first one's spell on the sheet ends, and
   the new spell names that different player.
 - Places, liberos, substitutions, injuries and timeouts all start afresh in each set.
 - The first serve isn't checked against the previous set's, since leagues differ on when to toss.
 - A second lineup before a set's first serve replaces the first.
-- A match with an even number of sets can be drawn. Nothing is accepted after the match is over.
+- A match with an even number of sets can be drawn. Once a match is over, nothing is accepted but that
+  `libero TEAM out`.
 - Words and team names may be in any case. Both teams may use the same numbers.
 - Words are separated by tabs or any kind of space, including a no-break space.
 - A line ends with LF or CR LF. One that has another kind of line break inside it is refused.

@@ -222,7 +222,11 @@ These are proved of the library, for every league and every series of entries:
 - A rally gives its winner one point and the serve. A set ends exactly when its length, a lead of two
   and its cap say so, and counts for the team that won its last rally.
 - A match ends after its last set, or as soon as it's decided unless the league plays all its sets.
-  The team with more sets wins, it's drawn only if they're level, and nothing is accepted after it.
+  The team with more sets wins, it's drawn only if they're level.
+- Outside a set, `libero out` is accepted exactly when the last set's last rally rotated that team's
+  libero off, and it hasn't been entered since. It changes nothing else in the book, and it's the only
+  entry that's accepted after the match.
+- Once a set has ended, no entry changes its score, or the log that its part of the sheet is made from.
 - In the sheet's values, each of a team's points in a set is in its rows exactly once. Its accepted
   substitutions and injuries are listed once each, in order, and as many timeouts as it took. A
   refused entry leaves no trace.

@@ -114,6 +114,30 @@ test "an entry at the wrong time is explained" {
     == "the team has no timeouts left in this set"
 }
 
+test "outside a set, libero out is refused unless the last rally took that team's libero off" {
+  (sets, refused) = each(
+    ("sets 2", "the match is over"),
+    ("sets 2 2", "no set is being played: each starts with both lineups and the first serve"),
+  )
+  begun = "{sets}\n{started}"
+  stayed_on = begun + "libero Hawks 9 for 6\nrally Hawks\nrally Hawks"
+  expect complaint(stayed_on, "libero Hawks out") == refused
+  left_earlier = begun + "libero Hawks 9 for 5\nrally Hawks\nrally Hawks"
+  expect complaint(left_earlier, "libero Hawks out") == refused
+
+  left_last = begun.replace("sets 2", "sets 1/1") + "libero Hawks 9 for 5\nrally Hawks\n"
+  expect complaint(left_last, "libero Hawks out") == "accepted"
+  expect complaint(left_last, "libero Owls out") == refused
+  expect complaint(left_last, "libero Hawks 9 for 6") == refused
+  expect complaint(left_last + "libero Hawks out", "libero Hawks out") == refused
+}
+
+test "the next set's serve ends the chance to write libero out" {
+  text = "sets 1/1 2\n{started}libero Hawks 9 for 5\nrally Hawks\n{lineups}"
+  expect complaint(text + "libero Hawks out", "serve Owls") == "accepted"
+  expect complaint(text + "serve Owls", "libero Hawks out") == "the team has no libero on court"
+}
+
 test "a refused substitution names the right players" {
   text = "pairs strict\n{started}sub Hawks 7 for 3\nlibero Hawks 9 for 6\n"
   expect complaint(text, "sub Hawks 11 for 1") == "11 isn't on the team's roster"

@@ -14,7 +14,7 @@ pub type Entry =
 
 pub type Outcome = won(Side) | drawn
 
-// All that was accepted for one set, which is enough to play it again.
+// All that was accepted for one set up to its last rally, which is enough to play it again.
 pub data SetLog { lineups: Both<Lineup>, served_first: Side, plays: List<Play> = [] }
 
 pub type Scorebook {
@@ -24,6 +24,9 @@ pub type Scorebook {
   pub readonly latest_set: Game? = none,              // This stays until the next set starts.
   pub readonly logs: List<SetLog> = [],               // one for each set that has started
   next_courts: Both<Court?> = Both { home: none, away: none },
+
+  // Whether the latest set's last rally rotated a libero off, and that may still be written down.
+  pub readonly awaits_libero_out: Both<Bool> = Both { home: false, away: false },
 }
   claim every side: Side {
     if @next_courts.of(side) is some(court) {
@@ -33,6 +36,7 @@ pub type Scorebook {
   }
 
   claim @set_in_play() is none or @outcome() is none
+  claim @set_in_play() is none or every side: Side { not @awaits_libero_out.of(side) }
 
   // A set uses up its lineups, so the next one needs its own.
   claim if @set_in_play() is not none {
@@ -83,6 +87,7 @@ pub fn Scorebook.new(league: League, teams: Both<Team>) -> Scorebook {
   claim result.league == league and identical(result.teams, teams)
   claim result.finished_sets.is_empty() and result.latest_set is none
   claim every side: Side { result.next_lineup(side) is none }
+  claim every side: Side { not result.awaits_libero_out.of(side) }
 
   Scorebook { league, teams }
 }
@@ -167,11 +172,35 @@ pub spec fn is_logged(before: Scorebook, after: Scorebook, entry: Entry) -> Bool
 }
 
 pub fn Scorebook.record(edit self, entry: Entry) fails Refusal {
+  spec is_awaited = entry is :play(:libero_out(side)) and (old @awaits_libero_out).of(side)
+
   claim if fails { identical(self, old self) }
-  claim if (old self).outcome() is not none { fails }
+  claim if (old self).outcome() is not none { succeeds == is_awaited }
 
   claim if (old self).outcome() is none and (old self).set_in_play() is none {
-    succeeds == prepares_set(old self, entry)
+    succeeds == (prepares_set(old self, entry) or is_awaited)
+  }
+
+  // Once a set has ended, nothing changes its score, or the log that its sheet is made from.
+  claim every index, score in old @finished_sets {
+    @finished_sets.get(index) == score and identical(@logs.get(index), (old @logs).get(index))
+  }
+
+  // If a set's last rally rotates a libero off, the book waits until that's written down or the
+  // next set starts. Writing it down changes nothing else.
+  claim every side: Side {
+    @awaits_libero_out.of(side)
+      == if (old self).set_in_play() is some(before) {
+        rotates = entry == :play(:rally(side)) and side != before.serving
+        @set_in_play() is none and rotates and before.courts.of(side).has_libero_at(5)
+      } else {
+        is_over = entry == :play(:libero_out(side)) or @set_in_play() is not none
+        (old @awaits_libero_out).of(side) and not is_over
+      }
+  }
+
+  claim if is_awaited {
+    identical(self, Scorebook { ..old self, awaits_libero_out: @awaits_libero_out })
   }
 
   // A lineup replaces any that its team had handed in, and leaves the other team's alone.
@@ -181,8 +210,8 @@ pub fn Scorebook.record(edit self, entry: Entry) fails Refusal {
       and identical(@latest_set, old @latest_set)
   }
 
-  // No play leaves a lineup behind, not even a set's last rally.
-  claim if succeeds and entry is :play(_) {
+  // No play in a set leaves a lineup behind, not even its last rally.
+  claim if succeeds and entry is :play(_) and not is_awaited {
     every side: Side { @next_lineup(side) is none }
   }
 
@@ -212,7 +241,13 @@ pub fn Scorebook.record(edit self, entry: Entry) fails Refusal {
     @sets_won(side) == (old self).sets_won(side) + if wins_set { 1 } else { 0 }
   }
 
-  claim if succeeds { is_logged(old self, self, entry) }
+  claim if succeeds and not is_awaited { is_logged(old self, self, entry) }
+
+  // The set is over, so this goes neither to it nor into its log.
+  if entry is :play(:libero_out(side)) and @awaits_libero_out.of(side) {
+    @awaits_libero_out.of(side) = false
+    return
+  }
 
   if @outcome() is not none { fail :match_is_over }
   match entry {
@@ -239,6 +274,7 @@ fn Scorebook.start_set(edit self, serving: Side) fails Refusal {
   away = @next_courts.away.take() else panic("both lineups are in")
   lineups = Both { home: home.lineup, away: away.lineup }
   @logs.push(SetLog { lineups, served_first: serving })
+  @awaits_libero_out = Both { home: false, away: false }
   @latest_set = Game.new(@league, @league.sets[@finished_sets.size], Both { home, away }, serving)
 }
 
@@ -246,7 +282,13 @@ fn Scorebook.record_play(edit self, play: Play) fails Refusal {
   edit game = @latest_set else fail :no_set_in_play
   game.record(play)
   @logs[@logs.size - 1].plays.push(play)
-  if game.winner() is not none { @finished_sets.push(game.score) }
+  if game.winner() is none { return }
+
+  @finished_sets.push(game.score)
+  @awaits_libero_out = Both {
+    home: game.courts.home.libero is :rotated_off(_),
+    away: game.courts.away.libero is :rotated_off(_),
+  }
 }
 
 // A set as it stood before one of the plays in its log.
