@@ -139,3 +139,96 @@ test "after a set, libero out may follow a lineup, but is accepted only once" wi
   stderr = "scorebook: line 13: {reason}\n"
   expect_run("", input, CommandResult { exit_code: 1, stdout: expected, stderr })
 }
+
+test "with no substitutions left, the libero isn't given as the reason" with scenarios {
+  input = """
+    substitutions 1
+    team Hawks 1 2 3 4 5 6 7 8 9
+    team Owls 11 12 13 14 15 16 17
+    lineup Hawks 1 2 3 4 5 6 libero 9
+    lineup Owls 11 12 13 14 15 16
+    serve Hawks
+    sub Hawks 8 for 3
+    libero Hawks 9 for 6
+    sub Hawks 7 for 6
+    """
+  expected = """
+    Before line 9:
+    Sets: Hawks 0, Owls 0
+    Set 1: Hawks 0, Owls 0 (playing to 25)
+    Next server: Hawks 1
+
+    Hawks, serving
+      +----- net -----+
+      |  4    8    2  |
+      |  5    9L   1  |
+      +---------------+
+      Libero 9 is in for 6
+      Timeouts left: 2
+      Substitutions left: 0
+      Substitutions made: 8 for 3
+      Changes allowed:
+        libero 9 for 1 or 5
+        libero out
+
+    Owls, receiving, then 12 serves
+      +----- net -----+
+      | 14   13   12  |
+      | 15   16   11  |
+      +---------------+
+      Timeouts left: 2
+      Substitutions left: 1
+      Changes allowed:
+        sub 17 for 11, 12, 13, 14, 15 or 16
+
+    """
+  stderr = "scorebook: line 9: the team has no substitutions left in this set\n"
+  expect_run("", input, CommandResult { exit_code: 1, stdout: expected, stderr })
+}
+
+test "a libero line for the waiting player says how to bring her back" with scenarios {
+  input = """
+    team Hawks 1 2 3 4 5 6 7 8 9
+    team Owls 11 12 13 14 15 16 17
+    lineup Hawks 1 2 3 4 5 6 libero 9
+    lineup Owls 11 12 13 14 15 16
+    serve Hawks
+    libero Hawks 9 for 6
+    rally Hawks
+    libero Hawks 6 for 9
+    """
+  expected = """
+    Before line 8:
+    Sets: Hawks 0, Owls 0
+    Set 1: Hawks 1, Owls 0 (playing to 25)
+    Next server: Hawks 1
+
+    Hawks, serving
+      +----- net -----+
+      |  4    3    2  |
+      |  5    9L   1  |
+      +---------------+
+      Libero 9 is in for 6
+      Timeouts left: 2
+      Substitutions left: 18
+      Changes allowed:
+        sub 7 for 1, 2, 3, 4 or 5
+        sub 8 for 1, 2, 3, 4 or 5
+        libero 9 for 1 or 5
+        libero out
+
+    Owls, receiving, then 12 serves
+      +----- net -----+
+      | 14   13   12  |
+      | 15   16   11  |
+      +---------------+
+      Timeouts left: 2
+      Substitutions left: 18
+      Changes allowed:
+        sub 17 for 11, 12, 13, 14, 15 or 16
+
+    """
+  reason = `the libero is in for 6: to bring 6 back, enter "libero TEAM out"`
+  stderr = "scorebook: line 8: {reason}\n"
+  expect_run("", input, CommandResult { exit_code: 1, stdout: expected, stderr })
+}

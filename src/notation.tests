@@ -168,6 +168,12 @@ test "a refused injury names the right players" {
   expect complaint(teams + lineups, "injury Hawks 7 for 3").starts_with("no set is being played")
 }
 
+test "an entry that has the waiting player coming in says how to bring her back" {
+  line = "{each("sub", "injury", "libero")} Hawks 6 for {each(9, 4, 6, 7, 8, 99)}"
+  expect complaint(started + "libero Hawks 9 for 6", line)
+    == `the libero is in for 6: to bring 6 back, enter "libero TEAM out"`
+}
+
 test "a strict pair that an injury ended is explained" {
   text = "pairs strict\n{started}sub Hawks 7 for 3\n".replace("libero 8 9", "libero 9")
   expect complaint(text + "injury Hawks 8 for 7", "sub Hawks 3 for 8")
