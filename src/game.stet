@@ -282,6 +282,27 @@ fn after_play(take game: Game, play: Play) -> Game? {
   game
 }
 
+// Whenever the scorer is told that the libero has to go out first, that makes her play acceptable.
+pub proof fn libero_advice_works(game: Game, play: Play) {
+  require game.refusal(play) is :replaced_by_libero(_)
+
+  claim play is :substitution(side, _) | :injury(side, _)
+    and after_play(game, :libero_out(side)) is some(then)
+    and then.refusal(play) is none
+}
+
+// A play that has the waiting player going out gets that advice only if nothing else is wrong.
+// Otherwise it gets the reason that it would once the libero was out.
+pub proof fn libero_advice_comes_last(game: Game, side: Side, swap: Swap, play: Play) {
+  require game.winner() is none
+  require play == :substitution(side, swap) or play == :injury(side, swap)
+  require game.courts.of(side).replaced_by_libero() == swap.outgoing
+  require swap.incoming != swap.outgoing
+
+  claim after_play(game, :libero_out(side)) is some(then)
+    and game.refusal(play) == (then.refusal(play) else :replaced_by_libero(swap.outgoing))
+}
+
 // The set after these plays, or none if one of them is refused.
 pub spec fn replayed(start: Game, plays: [Play]) -> Game? {
   last = plays.last() else return start

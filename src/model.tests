@@ -1,7 +1,7 @@
 // Plays random matches through the notation, the report, the sheet and the command, beside a plain
 // model that shares none of their code.
 import random
-import volleyball { Reader, Scorebook, Side, Swap }
+import volleyball { Game, Play, Reader, Scorebook, Side, Swap }
 import server/scenarios { CommandResult, run_command }
 import ./main
 
@@ -356,6 +356,31 @@ fn Model.expect_same(self, book: Scorebook) {
 
     expect as_pairs(game.allowed_substitutions(side)) == subs
     expect as_pairs(game.allowed_libero_swaps(side)) == libero_swaps
+    if squad.spots.first_where(spot => spot.libero is not none) is some(spot) {
+      expect_good_advice(game, side, spot.holder())
+    }
+  }
+}
+
+fn message(game: Game, play: Play) -> Text? { game.refusal(play).map(reason => "{reason}") }
+
+// Tries every change that names the player who waits behind the libero.
+fn expect_good_advice(game: Game, side: Side, waiting: Int) {
+  opening = "the libero is in for {waiting}"
+  var without_libero = copy game
+  without_libero.record(:libero_out(side))
+  for other in shirts {
+    back = Swap { incoming: waiting, outgoing: other }
+    for play in [Play.substitution(side, back), :injury(side, back), :libero_in(side, back)] {
+      expect message(game, play) == "{opening}: to bring {waiting} back, enter \"libero TEAM out\""
+    }
+
+    away = Swap { incoming: other, outgoing: waiting }
+    if other == waiting { continue }
+    for play in [Play.substitution(side, away), :injury(side, away)] {
+      expect message(game, play)
+        == (message(without_libero, play) else "{opening}, and has to go out first")
+    }
   }
 }
 
