@@ -24,14 +24,19 @@
 11. An injury never changes how many substitutions a team has left.
 12. A hurt player is never on court again in that set.
 13. Nothing entered after a set ends changes that set's score or its part of the sheet.
+14. Whenever the scorer is told that the libero has to go out first, doing so makes her line acceptable.
 
 ## Other rules
 - No rally is needed between two libero swaps, and a swap never counts as a substitution.
-- The player whom a libero has replaced can't be in an injury entry until the libero goes out.
+- A `sub`, `injury` or `libero` entry is refused if it has the player who waits behind a libero coming
+  in. Whatever else is wrong with it, the message says to enter `libero TEAM out`, with the word TEAM
+  and not the team's name.
+- A `sub` or `injury` that has her going out is refused too. It gets the reason that it would get after
+  `libero TEAM out`, or if there's none, that the libero has to go out first.
 - A team may name several liberos for a set, and one is on court at a time. One may replace another
   directly, and they share the one serving place, which the first libero to serve fixes.
-- A libero can't start, and can't be in a substitution. Neither can the player she has replaced,
-  until the libero goes out. Starting liberos are entered after the `serve` line.
+- A libero can't start, and can't be in a substitution. Starting liberos are entered after the `serve`
+  line.
 - After a libero rotates off by herself, `libero TEAM out` is accepted once before the next rally,
   and moves nobody. Until then it's listed among the changes allowed.
 - If she rotates off on a set's last rally, that line is accepted once before the next `serve`, even if

@@ -215,6 +215,9 @@ These are proved of the library, for every league and every series of entries:
 - During a set, an injury is accepted exactly when the hurt player is on court, neither player is a
   libero, and the replacement is on the bench, hasn't been hurt and has had no other place in the set.
   She then stands where the hurt player stood, and nobody else moves.
+- Whenever a play is refused because the libero has to go out first, `libero out` makes it acceptable.
+  If a substitution or an injury that takes the waiting player out would still be refused, it gets
+  that reason instead. During a set, any entry that brings her in is told to use `libero out`.
 - An injury never changes how many substitutions a team has left, and a hurt player is never on court
   again in that set.
 - The lists of allowed substitutions and libero swaps hold exactly those that would be accepted. An
@@ -250,8 +253,8 @@ The proofs leave these gaps:
 The gaps are tested by examples, and by random matches against a separate, plain model. The matches
 have random rosters and up to three liberos a team, and try every kind of entry, legal or not, before,
 during and after each set. The whole report and the whole sheet are compared with the model's after
-every line, and so is what the command prints at a random point. The reason that's given for a refusal
-is tested by examples, as are the exit codes.
+every line, and so is what the command prints at a random point. They also check the words of the
+refusals about a waiting player. Other refusals' reasons are tested by examples, as are the exit codes.
 
 The claims speak of a court through `Court.player_at`, and of a side through `Both.of`, so read those
 as part of them. A caller who builds a `Game` without a `Scorebook` has to give it unplayed courts,

@@ -265,31 +265,35 @@ pub spec fn Court.may_take_over(self, swap: Swap) -> Bool {
   is_from_bench and takes_own_place and not @was_hurt(swap.incoming)
 }
 
-// Why this player can't take over that one's place, or none if she can. These reasons hold in any
-// league, and for an injury as much as for a substitution.
+// Why this player can't take over that one's place, even once no libero stands in it. These reasons
+// hold in any league, and for an injury as much as for a substitution.
 fn Court.takeover_refusal(self, swap: Swap) -> Refusal? {
-  claim (result is none) == @may_take_over(swap)
+  claim (result is none and @replaced_by_libero() != swap.outgoing) == @may_take_over(swap)
 
   Swap { incoming, outgoing } = swap
+  if @replaced_by_libero() == incoming { return :returns_by_libero_out(incoming) }
   if not @roster.has(incoming) { return :not_on_roster(incoming) }
   if @is_hurt(incoming) { return :hurt(incoming) }
-  for player in [incoming, outgoing] {
-    if @lineup.liberos.has(player) { return :libero_in_substitution(player) }
-    if @replaced_by_libero() == player { return :replaced_by_libero(player) }
-  }
-
+  if @lineup.liberos.has(incoming) { return :libero_in_substitution(incoming) }
+  if @lineup.liberos.has(outgoing) { return :libero_in_substitution(outgoing) }
   if @place_held_by(incoming) is not none { return :already_on_court(incoming) }
   place = @place_held_by(outgoing) else return :not_on_court(outgoing)
 
   // This is the position that `may_take_over` asks for.
   spec position = @position_of_place(place)
-  prove @place_at(position) == place and @player_at(position) == outgoing
+  prove @place_at(position) == place and @holder_at(position) == outgoing
 
   if @places.get(incoming) is some(original) and original != place {
     return :wrong_place(incoming, @holders[original])
   }
 
   none
+}
+
+// This tells the scorer to take the libero out and try again, so it's the last reason to be
+// checked.
+fn Court.waiting_refusal(self, outgoing: Player) -> Refusal? {
+  if @replaced_by_libero() == outgoing { :replaced_by_libero(outgoing) } else { none }
 }
 
 // This is none if the league has no limit.
@@ -347,11 +351,11 @@ pub fn Court.substitution_refusal(self, league: League, swap: Swap) -> Refusal? 
   if @takeover_refusal(swap) is some(reason) { return reason }
   if league.pairs == :strict and @strict_pair_refusal(swap) is some(reason) { return reason }
   if @substitutions_left(league) is some(left) and left <= 0 { return :no_substitutions_left }
-  none
+  @waiting_refusal(swap.outgoing)
 }
 
 fn Court.strict_pair_refusal(self, swap: Swap) -> Refusal? {
-  place = @place_held_by(swap.outgoing) else panic("the outgoing player is on court")
+  place = @place_held_by(swap.outgoing) else panic("the outgoing player holds a place")
   if @has_had_injury(place) { return :pair_ended_by_injury(swap.outgoing) }
 
   starter = @lineup.starters[place]
@@ -391,7 +395,7 @@ pub fn Court.substitute(edit self, league: League, swap: Swap) fails Refusal {
 pub fn Court.injury_refusal(self, swap: Swap) -> Refusal? {
   claim (result is none) == @may_take_over(swap)
 
-  reason = try @takeover_refusal(swap)
+  reason = @takeover_refusal(swap) else return @waiting_refusal(swap.outgoing)
   if reason is :libero_in_substitution(libero) { :libero_in_injury(libero) } else { reason }
 }
 
@@ -413,6 +417,8 @@ pub fn Court.replace_hurt_player(edit self, swap: Swap) fails Refusal {
 
 // The player who is waiting on the bench while a libero stands in for her.
 pub fn Court.replaced_by_libero(self) -> Player? {
+  claim every position: Position { (result == @holder_at(position)) == @has_libero_at(position) }
+
   if @libero is :on_court(_, place) { @holders[place] } else { none }
 }
 
@@ -432,6 +438,7 @@ pub fn Court.libero_refusal(self, league: League, swap: Swap, is_serving: Bool) 
   claim (result is none) == @may_bring_libero_in(league, swap, is_serving)
 
   Swap { incoming, outgoing } = swap
+  if @replaced_by_libero() == incoming { return :returns_by_libero_out(incoming) }
   if not @lineup.liberos.has(incoming) { return :not_a_libero(incoming) }
   position = @position_of(outgoing) else return :not_on_court(outgoing)
   if incoming == outgoing { return :already_on_court(incoming) }

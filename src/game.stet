@@ -102,6 +102,12 @@ pub fn Game.refusal(self, play: Play) -> Refusal? {
     (result is none) == @courts.of(side).may_take_libero_out()
   }
 
+  // Whatever else is wrong with bringing the waiting player in, the scorer is told how it's done.
+  claim if play is :substitution(side, swap) | :injury(side, swap) | :libero_in(side, swap) {
+    (result == :returns_by_libero_out(swap.incoming))
+      == (@winner() is none and @courts.of(side).replaced_by_libero() == swap.incoming)
+  }
+
   if @winner() is not none { return :no_set_in_play }
   match play {
     :rally(_) => none
@@ -301,6 +307,18 @@ pub proof fn libero_advice_comes_last(game: Game, side: Side, swap: Swap, play: 
 
   claim after_play(game, :libero_out(side)) is some(then)
     and game.refusal(play) == (then.refusal(play) else :replaced_by_libero(swap.outgoing))
+
+  if after_play(game, :libero_out(side)) is some(then) {
+    before = game.courts.of(side)
+    after = then.courts.of(side)
+    prove after.holders == before.holders
+    prove identical(after.places, before.places)
+    prove after.replaced_by_libero() is none
+    advice = Refusal.replaced_by_libero(swap.outgoing)
+    prove before.injury_refusal(swap) == (after.injury_refusal(swap) else advice)
+    prove before.substitution_refusal(game.league, swap)
+      == (after.substitution_refusal(game.league, swap) else advice)
+  }
 }
 
 // The set after these plays, or none if one of them is refused.

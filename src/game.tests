@@ -103,7 +103,7 @@ test "neither a libero nor the player she replaced is in a substitution" {
   expect game.sub(8, 3) fails :libero_in_substitution(8)
   expect game.sub(7, 9) fails :libero_in_substitution(9)
   expect game.sub(7, 6) fails :replaced_by_libero(6)
-  expect game.sub(6, 3) fails :replaced_by_libero(6)
+  expect game.sub(6, 3) fails :returns_by_libero_out(6)
 }
 
 test "a libero who may not serve can take position 1 once the serve is lost" {
@@ -167,7 +167,7 @@ test "neither a libero nor the player she replaced is in an injury" {
   expect game.injury(8, 3) fails :libero_in_injury(8)
   expect game.injury(7, 9) fails :libero_in_injury(9)
   expect game.injury(7, 6) fails :replaced_by_libero(6)
-  expect game.injury(6, 3) fails :replaced_by_libero(6)
+  expect game.injury(6, 3) fails :returns_by_libero_out(6)
 }
 
 test "when a libero leaves, it's the replacement who returns and not the hurt player" {

@@ -144,7 +144,8 @@ test "a refused substitution names the right players" {
   expect complaint(text, "sub Hawks 3 for 11") == "11 isn't on court"
   expect complaint(text, "sub Hawks 2 for 1") == "2 is already on court"
   expect complaint(text, "sub Hawks 8 for 1") == "8 is a libero, and can't be in a substitution"
-  expect complaint(text, "sub Hawks 3 for 6") == "the libero is in for 6, and has to go out first"
+  expect complaint(text, "sub Hawks 3 for 6")
+    == "3 may only return to her original place in the order, which 7 holds"
   expect complaint(text, "sub Hawks 3 for 1")
     == "3 may only return to her original place in the order, which 7 holds"
   expect complaint(text.replace("libero 8 9", "libero 9"), "sub Hawks 8 for 7")
@@ -160,7 +161,7 @@ test "a refused injury names the right players" {
   expect complaint(text, "injury Hawks 3") == `expected a line like "injury Hawks 8 for 3"`
   expect complaint(text, "injury Hawks 8 for 1") == "8 is a libero, and can't be in an injury entry"
   expect complaint(text, "injury Hawks 3 for 6")
-    == "the libero is in for 6, and has to go out first"
+    == "3 may only return to her original place in the order, which 7 holds"
   expect complaint(text, "injury Hawks 3 for 1")
     == "3 may only return to her original place in the order, which 7 holds"
   expect complaint(text + "INJURY hawks 3 For 7", "injury Hawks 7 for 3")
@@ -172,6 +173,15 @@ test "an entry that has the waiting player coming in says how to bring her back"
   line = "{each("sub", "injury", "libero")} Hawks 6 for {each(9, 4, 6, 7, 8, 99)}"
   expect complaint(started + "libero Hawks 9 for 6", line)
     == `the libero is in for 6: to bring 6 back, enter "libero TEAM out"`
+}
+
+test "the libero has to go out first only if nothing else is wrong" {
+  text = "pairs strict\n{started}sub Hawks 7 for 6\nlibero Hawks 9 for 7\n"
+  line = "{each("sub", "injury")} Hawks 6 for 7"
+  expect complaint(text, line) == "the libero is in for 7, and has to go out first"
+  expect complaint(text + "libero Hawks out", line) == "accepted"
+  expect complaint(text.replace("libero 8 9", "libero 9"), "sub Hawks 8 for 7")
+    == "only 6 may come in for 7"
 }
 
 test "a strict pair that an injury ended is explained" {

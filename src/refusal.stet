@@ -19,7 +19,8 @@ pub type Refusal =
   | pair_ended_by_injury(holder: Player)
   | libero_in_substitution(Player)
   | libero_in_injury(Player)
-  | replaced_by_libero(Player)
+  | replaced_by_libero(outgoing: Player)
+  | returns_by_libero_out(incoming: Player)
   | not_a_libero(Player)
   | libero_in_front_row(outgoing: Player)
   | libero_may_not_serve
@@ -49,6 +50,8 @@ pub Refusal is Shown {
       :libero_in_substitution(player) => "{player} is a libero, and can't be in a substitution"
       :libero_in_injury(player) => "{player} is a libero, and can't be in an injury entry"
       :replaced_by_libero(player) => "the libero is in for {player}, and has to go out first"
+      :returns_by_libero_out(player) =>
+        "the libero is in for {player}: to bring {player} back, enter \"libero TEAM out\""
       :not_a_libero(player) => "{player} isn't a libero in this set"
       :libero_in_front_row(outgoing) => "{outgoing} is in the front row, where a libero can't play"
       :libero_may_not_serve => "a libero may not serve in this league"
