@@ -208,3 +208,42 @@ test "until both teams are listed, --sheet changes nothing" with scenarios {
     expect run_command("--sheet", input: input) == run_command("", input: input)
   })
 }
+
+test "a name is known with any i or apostrophe, and printed as in its team line" with scenarios {
+  input = """
+    team VakıfBank 1 2 3 4 5 6
+    team Mary’s 11 12 13 14 15 16
+    lineup VAKIFBANK 1 2 3 4 5 6
+    lineup Mary's 11 12 13 14 15 16
+    serve vakifbank
+    rally VAKİFBANK
+    rally MARY'S
+    """
+  expected = """
+    Sets: VakıfBank 0, Mary’s 0
+    Set 1: VakıfBank 1, Mary’s 1 (playing to 25)
+    Next server: Mary’s 12
+
+    VakıfBank, receiving, then 2 serves
+      +----- net -----+
+      |  4    3    2  |
+      |  5    6    1  |
+      +---------------+
+      Timeouts left: 2
+      Substitutions left: 18
+      Changes allowed: none
+
+    Mary’s, serving
+      +----- net -----+
+      | 15   14   13  |
+      | 16   11   12  |
+      +---------------+
+      Timeouts left: 2
+      Substitutions left: 18
+      Changes allowed: none
+
+    """
+  with_tool(() => {
+    expect run_command("", input: input) == CommandResult { stdout: expected }
+  })
+}
