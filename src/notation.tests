@@ -85,6 +85,40 @@ test "mistakes in the teams" {
   expect complaint("team Hawks 1", "rally Hawks").starts_with("both teams have to be listed first")
 }
 
+// Each has the ways to type one letter or mark. No two of them are the same in a name.
+const spellings: List<Text> = [
+  "i I ı İ I\u{307} i\u{307}",
+  "' ‘ ’",
+  "í Í i\u{301} ı\u{301}",
+  "z Z",
+  "ż Ż z\u{307}",
+  "ο Ο",
+  "ό Ό",
+  "i\u{200b}",
+  "i\u{feff}",
+  "`",
+  "ʼ",
+]
+
+test "two names are the same team exactly when they spell the same letters" {
+  letters = spellings.map(ways => ways.words().map(way => "{way}k{way}"))
+  for ours, names in letters {
+    for theirs, others in letters {
+      for name in names {
+        for other in others { expect_same_team(name, other, ours == theirs) }
+      }
+    }
+  }
+}
+
+fn expect_same_team(name: Str, other: Str, is_same: Bool) {
+  home = "team {name} 1 2 3 4 5 6\n"
+  expect complaint(home, "team {other} 1 2 3 4 5 6")
+    == if is_same { "there's already a team called {other}" } else { "accepted" }
+  expect complaint(home + "team Owls 1 2 3 4 5 6", "lineup {other} 1 2 3 4 5 6")
+    == if is_same { "accepted" } else { "there's no team called {other}" }
+}
+
 test "mistakes in the entries" {
   expect complaint(started, "point Hawks") == `a line can't begin with "point"`
   expect complaint(started, "rally Crows") == "there's no team called Crows"
