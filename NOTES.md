@@ -49,6 +49,8 @@
 - A match with an even number of sets can be drawn. Once a match is over, nothing is accepted but that
   `libero TEAM out`.
 - Words and team names may be in any case. Both teams may use the same numbers.
+- In comparing team names, I, i, İ and ı are one letter, and ', ‘ and ’ are one mark. A second team whose
+  name matches the first is refused. A name is printed as its `team` line has it.
 - Words are separated by tabs or any kind of space, including a no-break space.
 - A line ends with LF or CR LF. One that has another kind of line break inside it is refused.
 - A setting may be given only once.

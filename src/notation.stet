@@ -178,7 +178,16 @@ fn parse_entry(action: Action, words: [Str], teams: Both<Team>) -> Entry fails M
 }
 
 fn is_called(team: Team, name: Str) -> Bool {
-  unicode.name_key(team.name) == unicode.name_key(name)
+  team.name == name or team_key(team.name) == team_key(name)
+}
+
+// This ignores case, and counts I, i, İ and ı as one letter, and ', ‘ and ’ as one mark.
+fn team_key(name: Str) -> Text {
+  key = unicode.name_key(name)
+  if key.is_ascii() { return key }
+
+  // Here İ is an i and a combining dot, and an accent is apart from whichever i it was typed on.
+  unicode.nfd(key).replace("ı", "i").replace("i\u{307}", "i").replace("‘", "'").replace("’", "'")
 }
 
 // Reads "1 2 3 4 5 6" or "1 2 3 4 5 6 libero 9". Returns none for words of another shape.
