@@ -247,3 +247,11 @@ test "a name is known with any i or apostrophe, and printed as in its team line"
     expect run_command("", input: input) == CommandResult { stdout: expected }
   })
 }
+
+test "a team of five is refused" with scenarios {
+  stderr = "scorebook: line 2: a team needs at least six players\n"
+  with_tool(() => {
+    expect run_command("", input: "team Owls 11 12 13 14 15 16\nteam Hawks 1 2 3 4 5\n")
+      == CommandResult { exit_code: 1, stderr }
+  })
+}
