@@ -74,6 +74,12 @@ pub type Reader {
   // A name can't mean both teams.
   claim if @book is some(book) { not is_called(book.teams.home, book.teams.away.name) }
 
+  // Every team that's been accepted has enough players for a lineup.
+  claim if @home is some(home) { home.roster.size >= 6 }
+  claim if @book is some(book) {
+    every side: Side { book.teams.of(side).roster.size >= 6 }
+  }
+
 pub fn Reader.new() -> Reader { Reader {} }
 
 // A line that fails changes nothing, so the caller may correct it and carry on.
