@@ -51,6 +51,7 @@
 - Words and team names may be in any case. Both teams may use the same numbers.
 - In comparing team names, I, i, İ and ı are one letter, and ', ‘ and ’ are one mark. A second team whose
   name matches the first is refused. A name is printed as its `team` line has it.
+- A `team` line is told that it has too few players only if it has no other mistake.
 - Words are separated by tabs or any kind of space, including a no-break space.
 - A line ends with LF or CR LF. One that has another kind of line break inside it is refused.
 - A setting may be given only once.

@@ -81,7 +81,7 @@ Then come the two teams, and the entries. Every set begins with both lineups and
 
 | Line | Meaning |
 |-|-|
-| `team Hawks 1 2 3 4 5 6 7 9` | A one-word name and the shirt numbers, including any liberos |
+| `team Hawks 1 2 3 4 5 6 7 9` | A one-word name and at least six shirt numbers, including any liberos |
 | `lineup Hawks 1 2 3 4 5 6 libero 9` | The starters in positions 1 to 6, and then any liberos |
 | `serve Hawks` | The set starts, and the Hawks serve first |
 | `rally Owls` | The Owls won a rally |
@@ -240,9 +240,9 @@ The proofs leave these gaps:
 - **Crashes.** The rules above hold for every call that returns. That recording an entry, or working
   out the report or the sheet, never stops at a `panic` is only tested.
 - **Reading.** It's proved that a line fails if the book refuses its entry, and that a line that fails
-  changes nothing. Once both teams are listed, no line changes the league or the teams, or undoes a
-  finished set. That each line is read as what it says, and that an accepted line takes effect in the
-  match, is only tested.
+  changes nothing. No `team` line gives the book a team of fewer than six. Once both teams are listed,
+  no line changes the league or the teams, or undoes a finished set. That each line is read as what it
+  says, which names match, and that an accepted line takes effect in the match, are only tested.
 - **The report.** It's proved that a team's allowed changes include `libero out` exactly when that
   would be accepted. That the report shows the library's lists of allowed substitutions and libero
   swaps is only tested, as is the rest of the printed page.

@@ -35,6 +35,7 @@ pub type Mistake =
   | repeated_setting(Setting)
   | late_setting
   | repeated_team(Text)
+  | too_few_players
   | third_team
   | teams_missing
   | unknown_team(Text)
@@ -51,6 +52,7 @@ pub Mistake is Shown {
       :repeated_setting(setting) => "\"{setting.word}\" is already set"
       :late_setting => "the league's settings have to come before the teams"
       :repeated_team(name) => "there's already a team called {name}"
+      :too_few_players => "a team needs at least six players"
       :third_team => "a match has only two teams"
       :teams_missing => "both teams have to be listed first, as in \"{team_example}\""
       :unknown_team(name) => "there's no team called {name}"
@@ -156,8 +158,9 @@ fn Reader.add_team(edit self, words: [Str]) fails Mistake | Refusal {
   if @book is not none { fail Mistake.third_team }
   if words.size < 2 { fail Mistake.malformed(team_example) }
   team = Team { name: words[0], roster: parse_players(words[1..]) }
+  if @home is some(home) and is_called(home, team.name) { fail Mistake.repeated_team(team.name) }
+  if team.roster.size < 6 { fail Mistake.too_few_players }
   if @home is some(home) {
-    if is_called(home, team.name) { fail Mistake.repeated_team(team.name) }
     @book = Scorebook.new(@league, Both { home, away: team })
   } else {
     @home = team

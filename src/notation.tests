@@ -71,7 +71,7 @@ test "mistakes in the settings" {
   expect complaint("", "libero-serves maybe") == `expected a line like "libero-serves no"`
   expect complaint("", "substitutions -1") == `expected a whole number, but found "-1"`
   expect complaint("timeouts 1", "timeouts 1") == `"timeouts" is already set`
-  expect complaint("team A 1", "timeouts 1")
+  expect complaint("team A 1 2 3 4 5 6", "timeouts 1")
     == "the league's settings have to come before the teams"
 }
 
@@ -80,9 +80,18 @@ test "mistakes in the teams" {
   expect complaint("", "team Hawks 1 2 1") == "1 is listed twice"
   expect complaint("", "team Hawks 1 #7") == `expected a whole number, but found "#7"`
   expect complaint("", "team Hawks 9223372036854775808").starts_with("expected a whole number")
-  expect complaint("team Águilas 1", "team ÁGUILAS 2") == "there's already a team called ÁGUILAS"
+  expect complaint("team Águilas 1 2 3 4 5 6", "team ÁGUILAS 2")
+    == "there's already a team called ÁGUILAS"
   expect complaint(teams, "team Crows 1") == "a match has only two teams"
-  expect complaint("team Hawks 1", "rally Hawks").starts_with("both teams have to be listed first")
+  expect complaint("team Hawks 1 2 3 4 5 6", "rally Hawks")
+    .starts_with("both teams have to be listed first")
+}
+
+test "either team needs six players" {
+  size = each(1..=7)
+  shirts = List.filled_by(size, shirt => "{shirt}").join(" ")
+  expect complaint(each("", "team Owls 1 2 3 4 5 6"), "team Hawks {shirts}")
+    == if size < 6 { "a team needs at least six players" } else { "accepted" }
 }
 
 // Each has the ways to type one letter or mark. No two of them are the same in a name.

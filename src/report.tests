@@ -79,5 +79,6 @@ test "a finished match shows each set and the outcome" {
 }
 
 test "a team's name can't control the terminal" {
-  expect shown("team A\u{1b}[2J 1\nteam B 1").starts_with("Sets: A\u{fffd}[2J 0, B 0\n")
+  expect shown("team A\u{1b}[2J 1 2 3 4 5 6\nteam B 1 2 3 4 5 6")
+    .starts_with("Sets: A\u{fffd}[2J 0, B 0\n")
 }
