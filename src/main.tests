@@ -255,3 +255,48 @@ test "a team of five is refused" with scenarios {
       == CommandResult { exit_code: 1, stderr }
   })
 }
+
+test "files that each begin with a byte order mark can be joined" with scenarios {
+  input = """
+    \u{feff}# rules
+    sets 21 21 15
+    \u{feff}# rosters
+    team Hawks 1 2 3 4 5 6 7 8 9
+    team Owls 11 12 13 14 15 16 17
+    \u{feff}lineup Hawks 1 2 3 4 5 6 libero 9
+    lineup Owls 11 12 13 14 15 16
+    serve Hawks
+    rally Owls
+    """
+  expected = """
+    Sets: Hawks 0, Owls 0
+    Set 1: Hawks 0, Owls 1 (playing to 21)
+    Next server: Owls 12
+
+    Hawks, receiving, then 2 serves
+      +----- net -----+
+      |  4    3    2  |
+      |  5    6    1  |
+      +---------------+
+      Timeouts left: 2
+      Substitutions left: 18
+      Changes allowed:
+        sub 7 for 1, 2, 3, 4, 5 or 6
+        sub 8 for 1, 2, 3, 4, 5 or 6
+        libero 9 for 1, 5 or 6
+
+    Owls, serving
+      +----- net -----+
+      | 15   14   13  |
+      | 16   11   12  |
+      +---------------+
+      Timeouts left: 2
+      Substitutions left: 18
+      Changes allowed:
+        sub 17 for 11, 12, 13, 14, 15 or 16
+
+    """
+  with_tool(() => {
+    expect run_command("", input: input) == CommandResult { stdout: expected }
+  })
+}

@@ -270,3 +270,7 @@ test "a line may have a line break before or after it" {
   reader.read_line("{line_end()}{line}{line_end()}")
   expect reader == reader_of(started + line)
 }
+
+test "a caller may pass on a file's first line with its byte order mark" {
+  expect complaint("", "\u{feff}# rules") == "accepted"
+}
