@@ -274,3 +274,25 @@ test "a line may have a line break before or after it" {
 test "a caller may pass on a file's first line with its byte order mark" {
   expect complaint("", "\u{feff}# rules") == "accepted"
 }
+
+test "every kind of line, good or bad, is read the same after byte order marks" {
+  var lines: List<Text> = ["", "#", " # A comment", "\nrally Owls", "#\nrally Owls", "point Owls"]
+  lines.push(team_example)
+  for setting in Setting.all { lines.push(setting.example) }
+  for action in Action.all { lines.push(action.example.cut('"').0) }
+
+  text = each("", teams, teams + lineups, started.replace("libero 8 9", "libero 9"))
+  marks = each("\u{feff}", "\u{feff}\u{feff}", "\r\n\u{feff}")
+  for line in lines {
+    answer = complaint(text, line)
+    expect complaint(text, marks + line) == answer
+    if answer == "accepted" {
+      expect reader_of(text + marks + line) == reader_of(text + line)
+    }
+  }
+}
+
+test "a byte order mark that doesn't start a line still counts" {
+  expect complaint(started, " \u{feff}rally Owls") == "a line can't begin with \"\u{feff}rally\""
+  expect complaint(started, "rally Owls\u{feff}") == "there's no team called Owls\u{feff}"
+}
