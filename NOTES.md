@@ -54,4 +54,5 @@
 - A `team` line is told that it has too few players only if it has no other mistake.
 - Words are separated by tabs or any kind of space, including a no-break space.
 - A line ends with LF or CR LF. One that has another kind of line break inside it is refused.
+- Byte order marks at the start of any line are ignored, by the command and by the library.
 - A setting may be given only once.

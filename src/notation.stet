@@ -101,10 +101,12 @@ pub fn Reader.read_line(edit self, line: Str) fails Mistake | Refusal {
   claim Scorebook.record.calls.size <= 1
   claim if succeeds { Scorebook.record never failed }
 
-  // The scorer may see several lines here, and a comment on one would hide all those after it.
-  if unicode.trim(line).chars.any(is_line_break) { fail Mistake.several_lines }
+  text = without_byte_order_marks(line)
 
-  words = without_comment(line)
+  // The scorer may see several lines here, and a comment on one would hide all those after it.
+  if unicode.trim(text).chars.any(is_line_break) { fail Mistake.several_lines }
+
+  words = without_comment(text)
   first = (words.first() else return).lower_ascii()
   rest = words[1..]
   if first == "team" {
@@ -121,6 +123,11 @@ pub fn Reader.read_line(edit self, line: Str) fails Mistake | Refusal {
 
 fn is_line_break(char: Char) -> Bool {
   char is '\n' | '\u{b}' | '\u{c}' | '\r' | '\u{85}' | '\u{2028}' | '\u{2029}'
+}
+
+// Any line may begin with some, since files get joined. A line break may come before them.
+fn without_byte_order_marks(line: Str) -> Str {
+  unicode.split_prefix_where(line, char => char == '\u{feff}' or is_line_break(char)).1
 }
 
 // After a line's first word, only a # by itself starts a comment. Otherwise a player who was
