@@ -1,12 +1,5 @@
 # Notes
 
-## Open questions about the spec
-- **May a hurt player's replacement be someone who has already played in another place in this set?**
-  The injury ticket says that any player on the bench may come in, and sets aside the limit and strict
-  pairs. It doesn't set aside SPEC.md's rule that a returning player enters only in her original place
-  (rule 3), so that rule is kept and the line is refused. If everyone on the bench has played in
-  another place, the injury can't be entered.
-
 ## Rules that must always hold
 1. Each team always has six different players on court.
 2. A team rotates, by one position, exactly when it wins back the serve.

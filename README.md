@@ -154,6 +154,11 @@ for a player who played a rally in it.
 - A penalty point is entered and shown as a rally. So if a libero is about to serve, it fixes her
   serving place although she never served.
 - 0 and 00 are one player, shown as 0. A roster with both is refused.
+- An injury can't be entered if the whole bench has played in other places, or for a libero.
+- `team Club 14 …` reads 14 as a shirt, so write `Club14`.
+- Other accents, and invisible characters, still count in names, even in Greek capitals. Besides case,
+  only the differences among I, i, İ and ı, and among ', ‘ and ’, are ignored.
+- A last line that's cut short is read as it stands.
 
 ## The library
 Add it to another Stet project with `stet add DIR club/volleyball`, where DIR is this folder and
