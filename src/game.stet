@@ -218,6 +218,7 @@ spec fn notes_libero_leaving(before: Game, after: Game, play: Play, side: Side) 
 // This is the only way to change a Game.
 pub fn Game.record(edit self, play: Play) fails Refusal {
   claim fails == ((old self).refusal(play) is not none)
+  claim if fails Refusal(reason) { (old self).refusal(play) == reason }
   claim if fails { identical(self, old self) }
   claim if (old self).winner() is not none { fails }
   claim if (old self).winner() is none and play is :rally(_) { succeeds }

@@ -228,6 +228,11 @@ pub fn Scorebook.record(edit self, entry: Entry) fails Refusal {
     }
   }
 
+  // It refuses a play for the same reason as the set does.
+  claim if (old self).set_in_play() is some(before) and entry is :play(play) {
+    if fails Refusal(reason) { before.refusal(play) == reason }
+  }
+
   // A set's score is written down once, when the set ends.
   claim if (old self).set_in_play() is not none and @set_in_play() is none {
     @latest_set is some(game) and @finished_sets == old @finished_sets + [game.score]
