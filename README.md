@@ -230,7 +230,7 @@ These are proved of the library, for every league and every series of entries:
 - A rally gives its winner one point and the serve. A set ends exactly when its length, a lead of two
   and its cap say so, and counts for the team that won its last rally.
 - A match ends after its last set, or as soon as it's decided unless the league plays all its sets.
-  The team with more sets wins, it's drawn only if they're level.
+  The team with more sets wins, and it's drawn only if they're level.
 - Outside a set, `libero out` is accepted exactly when the last set's last rally rotated that team's
   libero off, and it hasn't been entered since. It changes nothing else in the book, and it's the only
   entry that's accepted after the match.
@@ -248,12 +248,13 @@ The proofs leave these gaps:
   changes nothing. No `team` line gives the book a team of fewer than six. Once both teams are listed,
   no line changes the league or the teams, or undoes a finished set. That each line is read as what it
   says, which names match, and that an accepted line takes effect in the match, are only tested.
-- **The report.** It's proved that a team's allowed changes include `libero out` exactly when that
-  would be accepted. That the report shows the library's lists of allowed substitutions and libero
-  swaps is only tested, as is the rest of the printed page.
+- **The report.** It's proved that during a set, a team's allowed changes include `libero out` exactly
+  when that would be accepted. That the report shows the library's lists of allowed substitutions and
+  libero swaps is only tested, as is the rest of the printed page.
 - **The sheet.** Only the last two rules above are proved. The rest is only tested: who served first,
   which row a point is in and which kind it is, the other marks, the players named in a row, the score
   beside each change, the libero spells, each player's own sets and rallies, and the printed page.
+  That those stay the same once their set has ended is only tested too.
 
 The gaps are tested by examples, and by random matches against a separate, plain model. The matches
 have random rosters and up to three liberos a team, and try every kind of entry, legal or not, before,
