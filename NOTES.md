@@ -7,45 +7,48 @@
 4. A libero is never in the front row.
 5. No team gets more substitutions or timeouts than the league allows.
 6. During a set, the changes shown as allowed are exactly those that would be accepted, apart from
-   injuries, which are never shown. An entry that's refused changes nothing.
+   injuries, which are never shown.
 7. Each rally gives one point to its winner, and a set ends exactly when the league's rules say so.
-8. On the score sheet, each of a team's points in a set appears exactly once in its rows.
+8. The score sheet has each of a team's points in a set exactly once in its rows, and lists every
+   accepted substitution, injury and timeout exactly once.
 9. A team's players' rallies add up to six times the rallies played, and each rally is one serve, by
    the player shown as next server before it.
-10. The sheet lists every accepted substitution, injury and timeout exactly once, and a refused entry
-    leaves no trace.
+10. An entry that's refused changes nothing, and leaves no trace on the sheet.
 11. An injury never changes how many substitutions a team has left.
 12. A hurt player is never on court again in that set.
 13. Nothing entered after a set ends changes that set's score or its part of the sheet.
 14. Whenever the scorer is told that the libero has to go out first, doing so makes her line acceptable.
 
 ## Other rules
-- No rally is needed between two libero swaps, and a swap never counts as a substitution.
-- A `sub`, `injury` or `libero` entry is refused if it has the player who waits behind a libero coming
-  in. Whatever else is wrong with it, the message says to enter `libero TEAM out`, with the word TEAM
-  and not the team's name.
-- A `sub` or `injury` that has her going out is refused too. It gets the reason that it would get after
-  `libero TEAM out`, or if there's none, that the libero has to go out first.
-- A team may name several liberos for a set, and one is on court at a time. One may replace another
-  directly, and they share the one serving place, which the first libero to serve fixes.
+These are the rules that neither SPEC.md nor README.md gives.
+
+### Sets and the match
+- Places, liberos, substitutions, injuries and timeouts all start afresh in each set.
+- A second lineup before a set's first serve replaces the first.
+- The first serve isn't checked against the previous set's, since leagues differ on when to toss.
+- A match with an even number of sets can be drawn.
+
+### Liberos
 - A libero can't start, and can't be in a substitution. Starting liberos are entered after the `serve`
   line.
-- After a libero rotates off by herself, `libero TEAM out` is accepted once before the next rally,
-  and moves nobody. Until then it's listed among the changes allowed.
-- If she rotates off on a set's last rally, that line is accepted once before the next `serve`, even if
-  the match is over. It isn't listed, and changes neither the report nor the sheet.
-- When a second libero comes in for a different player, the first one's spell on the sheet ends, and
-  the new spell names that different player.
-- Places, liberos, substitutions, injuries and timeouts all start afresh in each set.
-- The first serve isn't checked against the previous set's, since leagues differ on when to toss.
-- A second lineup before a set's first serve replaces the first.
-- A match with an even number of sets can be drawn. Once a match is over, nothing is accepted but that
-  `libero TEAM out`.
-- Words and team names may be in any case. Both teams may use the same numbers.
-- In comparing team names, I, i, İ and ı are one letter, and ', ‘ and ’ are one mark. A second team whose
-  name matches the first is refused. A name is printed as its `team` line has it.
-- A `team` line is told that it has too few players only if it has no other mistake.
+- No rally is needed between two libero swaps, and a swap never counts as a substitution.
+- A team may name several liberos for a set, and one is on court at a time. One may replace another
+  directly, and they share the one serving place, which the first libero to serve fixes.
+- After a libero rotates off by herself, `libero TEAM out` is accepted once, and moves nobody. During a
+  set it's accepted, and listed as allowed, until the next rally. After a set's last rally it's accepted
+  until the next `serve`, isn't listed, and changes neither the report nor the sheet. No other entry is
+  accepted once the match is over.
+- The player who waits behind a libero can't be in a change. A `sub`, `injury` or `libero` entry that
+  has her coming in is told to enter `libero TEAM out`, whatever else is wrong with it, with the word
+  TEAM and not the team's name. A `sub` or `injury` that has her going out gets the reason that it would
+  get after `libero TEAM out`, or if there's none, that the libero has to go out first.
+
+### The scorebook's text
+- Words and team names may be in any case. In names, I, i, İ and ı are one letter, and ', ‘ and ’ are
+  one mark. A second team whose name matches the first is refused, and a name is printed as its `team`
+  line has it.
+- Both teams may use the same numbers.
+- A setting may be given only once.
 - Words are separated by tabs or any kind of space, including a no-break space.
 - A line ends with LF or CR LF. One that has another kind of line break inside it is refused.
 - Byte order marks at the start of any line are ignored, by the command and by the library.
-- A setting may be given only once.
