@@ -1,25 +1,25 @@
 // These tests run the real main on a simulated machine.
 import server/scenarios { CommandResult, run_command, start_command }
+import ./helpers { teams }
 
 const example: [u8] = embed "../examples/match.txt"
-const teams = "team Hawks 1 2 3 4 5 6\nteam Owls 1 2 3 4 5 6\n"
 const waiting = "Sets: Hawks 0, Owls 0\nSet 1 is waiting for a lineup from Hawks and Owls\n"
 
 fn with_tool(scene: fn()) {
-  scenarios.run(main, autostart: false, files: [("match", teams)], scene)
+  scenarios.run(main, autostart: false, files: [("match", teams())], scene)
 }
 
 test "the scorebook comes from a file or from standard input" with scenarios {
   with_tool(() => {
     expect run_command("match") == CommandResult { stdout: waiting }
-    expect run_command("", input: teams) == CommandResult { stdout: waiting }
-    expect run_command("-", input: teams) == CommandResult { stdout: waiting }
+    expect run_command("", input: teams()) == CommandResult { stdout: waiting }
+    expect run_command("-", input: teams()) == CommandResult { stdout: waiting }
     expect run_command("--help").stdout.contains("usage")
   })
 }
 
 test "a file from Notepad is read" with scenarios {
-  input = "\u{feff}" + teams.replace("\n", "\r\n").trim_end()
+  input = "\u{feff}" + teams().replace("\n", "\r\n").trim_end()
   with_tool(() => {
     expect run_command("", input: input) == CommandResult { stdout: waiting }
   })
@@ -27,11 +27,11 @@ test "a file from Notepad is read" with scenarios {
 
 test "a bad line stops the replay, and the match is shown as it stood" with scenarios {
   with_tool(() => {
-    input = teams + "\nlineup Owls 1 2 3 4 5 5\nlineup Hawks 1 2 3 4 5 6\n"
+    input = teams() + "\nlineup Owls 11 12 13 14 15 15\nlineup Hawks 1 2 3 4 5 6\n"
     expect run_command("", input: input) == CommandResult {
       exit_code: 1,
       stdout: "Before line 4:\n" + waiting,
-      stderr: "scorebook: line 4: 5 is listed twice\n",
+      stderr: "scorebook: line 4: 15 is listed twice\n",
     }
   })
 }
@@ -76,7 +76,8 @@ test "a damaged scorebook is shown or refused" (position: u16, new_byte: u8?) wi
 
 test "a comment that ends with a lone CR doesn't swallow the next line" with scenarios {
   with_tool(() => {
-    expect run_command("", input: teams + "# Set 1\rlineup Owls 1 2 3 4 5 6\n") == CommandResult {
+    input = teams() + "# Set 1\rlineup Hawks 1 2 3 4 5 6\n"
+    expect run_command("", input: input) == CommandResult {
       exit_code: 1,
       stdout: "Before line 3:\n" + waiting,
       stderr: "scorebook: line 3: this is several lines in one: end each with a plain line break\n",

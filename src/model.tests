@@ -3,6 +3,7 @@
 import random
 import volleyball { Game, Play, Reader, Scorebook, Side, Swap }
 import server/scenarios { CommandResult, run_command }
+import ./helpers { reader_after }
 import ./main
 
 type SetPoints = Int where 1 <= it <= 15
@@ -543,25 +544,24 @@ fn Model.heading(self) -> Text {
   "{@rules.heading()}\n{teams}"
 }
 
-fn book_of(reader: Reader) -> read Scorebook { reader.book else panic("both teams are listed") }
-
 fn accepts(edit reader: Reader, line: Str) -> Bool {
   reader.read_line(line) catch _ { return false }
   true
 }
 
 test "a match agrees with a plain model after every line" (rules: Rules, seed: u64) {
-  var rng = random.new(seed), reader = Reader.new()
+  var rng = random.new(seed)
   var model = Model.new(rules, edit rng)
-  for line in model.heading().lines() { reader.read_line(line) }
+  var reader = reader_after(model.heading())
 
   var lines_after_match = 0
   while lines_after_match < 10 {
     (line, is_legal) = model.step(edit rng)
     expect (line, accepts(edit reader, line)) == (line, is_legal)
-    model.expect_same(book_of(reader))
-    expect volleyball.show(book_of(reader)) == model.page()
-    expect volleyball.show_sheet(book_of(reader)) == model.sheet()
+    book = reader.book else panic("both teams are listed")
+    model.expect_same(book)
+    expect volleyball.show(book) == model.page()
+    expect volleyball.show_sheet(book) == model.sheet()
     if model.is_match_over() { lines_after_match += 1 }
   }
 }

@@ -1,25 +1,4 @@
-const teams = "team Hawks 1 2 3 4 5 6 7 8 9\nteam Owls 0 11 12 13 14 15\n"
-const lineups = "lineup Hawks 1 2 3 4 5 6 libero 8 9\nlineup Owls 0 11 12 13 14 15\n"
-const started = teams + lineups + "serve Owls\n"
-
-fn reader_of(text: Str) -> Reader {
-  var reader = Reader.new()
-  for line in text.lines() { reader.read_line(line) }
-  reader
-}
-
-fn book_of(text: Str) -> Scorebook { reader_of(text).book else panic("both teams are listed") }
-
-// The message for a line that fails after this text. The line must change nothing.
-fn complaint(text: Str, line: Str) -> Text {
-  var reader = reader_of(text)
-  reader.read_line(line) catch e {
-    expect reader == reader_of(text)
-    return "{e}"
-  }
-
-  "accepted"
-}
+import ./helpers { book_after, complaint, lineups, reader_after, started, teams }
 
 test "settings make the league" {
   settings = """
@@ -31,7 +10,7 @@ test "settings make the league" {
     libero-serves no
 
     """
-  expect book_of(settings + teams).league == League {
+  expect book_after(settings + teams()).league == League {
     sets: [SetLength { points: 21, cap: 23 }, SetLength { points: 15 }],
     plays_all_sets: true,
     substitutions: none,
@@ -40,12 +19,12 @@ test "settings make the league" {
     libero_may_serve: false,
   }
 
-  expect book_of("substitutions 6\n" + teams).league == League { substitutions: 6 }
+  expect book_after("substitutions 6\n" + teams()).league == League { substitutions: 6 }
 }
 
 test "entries are replayed, whatever their case, spacing and comments" {
-  book = book_of(
-    started + """
+  book = book_after(
+    started(liberos: "8 9", serving: "Owls") + """
       #A comment
       Rally HAWKS   # Another one
 
@@ -60,6 +39,14 @@ test "entries are replayed, whatever their case, spacing and comments" {
   expect game.courts.home.players() == [2, 7, 4, 5, 6, 9]
   expect game.score == Both { home: 1, away: 0 }
   expect game.timeouts_taken == Both { home: 0, away: 1 }
+}
+
+test "0 is a shirt number" {
+  book = book_after(
+    "team Hawks 1 2 3 4 5 6, team Owls 0 11 12 13 14 15, "
+      + "lineup Hawks 1 2 3 4 5 6, lineup Owls 0 11 12 13 14 15, serve Owls"
+  )
+  expect book.set_in_play()?.next_server(:away) == 0
 }
 
 test "mistakes in the settings" {
@@ -82,7 +69,7 @@ test "mistakes in the teams" {
   expect complaint("", "team Hawks 9223372036854775808").starts_with("expected a whole number")
   expect complaint("team Águilas 1 2 3 4 5 6", "team ÁGUILAS 2")
     == "there's already a team called ÁGUILAS"
-  expect complaint(teams, "team Crows 1") == "a match has only two teams"
+  expect complaint(teams(), "team Crows 1") == "a match has only two teams"
   expect complaint("team Hawks 1 2 3 4 5 6", "rally Hawks")
     .starts_with("both teams have to be listed first")
 }
@@ -129,31 +116,31 @@ fn expect_same_team(name: Str, other: Str, is_same: Bool) {
 }
 
 test "mistakes in the entries" {
-  expect complaint(started, "point Hawks") == `a line can't begin with "point"`
-  expect complaint(started, "rally Crows") == "there's no team called Crows"
-  expect complaint(started, "rally") == `expected a line like "rally Hawks"`
-  expect complaint(started, "rally Hawks Hawks") == `expected a line like "rally Hawks"`
-  expect complaint(started, "sub Hawks 7 3") == `expected a line like "sub Hawks 7 for 3"`
-  expect complaint(started, "libero Hawks 9")
+  expect complaint(started(), "point Hawks") == `a line can't begin with "point"`
+  expect complaint(started(), "rally Crows") == "there's no team called Crows"
+  expect complaint(started(), "rally") == `expected a line like "rally Hawks"`
+  expect complaint(started(), "rally Hawks Hawks") == `expected a line like "rally Hawks"`
+  expect complaint(started(), "sub Hawks 7 3") == `expected a line like "sub Hawks 7 for 3"`
+  expect complaint(started(), "libero Hawks 9")
     == `expected a line like "libero Hawks 9 for 5" or "libero Hawks out"`
-  expect complaint(started, "libero Hawks 9 for 3")
+  expect complaint(started(), "libero Hawks 9 for 3")
     == "3 is in the front row, where a libero can't play"
 }
 
 test "a lineup has exactly six starters" {
   players = each("1 2 3 4 5", "1 2 3 4 5 6 7", "1 2 3 4 5 libero 9", "1 2 3 4 5 6 libero")
-  expect complaint(teams, "lineup Hawks {players}")
+  expect complaint(teams(), "lineup Hawks {players}")
     == `expected a line like "lineup Hawks 1 2 3 4 5 6 libero 9"`
 }
 
 test "an entry at the wrong time is explained" {
-  expect complaint(teams, "rally Owls")
+  expect complaint(teams(), "rally Owls")
     == "no set is being played: each starts with both lineups and the first serve"
-  expect complaint(teams, "serve Owls")
+  expect complaint(teams(), "serve Owls")
     == "both teams need a lineup for this set before its first serve"
-  expect complaint(started, "serve Owls") == "the set is still being played"
-  expect complaint("sets 1/1\n{started}rally Owls", "rally Owls") == "the match is over"
-  expect complaint("timeouts 0\n{started}", "timeout Owls")
+  expect complaint(started(), "serve Owls") == "the set is still being played"
+  expect complaint("sets 1/1, {started()}rally Owls", "rally Owls") == "the match is over"
+  expect complaint("timeouts 0, {started()}", "timeout Owls")
     == "the team has no timeouts left in this set"
 }
 
@@ -162,13 +149,13 @@ test "outside a set, libero out is refused unless the last rally took that team'
     ("sets 2", "the match is over"),
     ("sets 2 2", "no set is being played: each starts with both lineups and the first serve"),
   )
-  begun = "{sets}\n{started}"
-  stayed_on = begun + "libero Hawks 9 for 6\nrally Hawks\nrally Hawks"
+  begun = "{sets}, " + started(serving: "Owls")
+  stayed_on = begun + "libero Hawks 9 for 6, rally Hawks, rally Hawks"
   expect complaint(stayed_on, "libero Hawks out") == refused
-  left_earlier = begun + "libero Hawks 9 for 5\nrally Hawks\nrally Hawks"
+  left_earlier = begun + "libero Hawks 9 for 5, rally Hawks, rally Hawks"
   expect complaint(left_earlier, "libero Hawks out") == refused
 
-  left_last = begun.replace("sets 2", "sets 1/1") + "libero Hawks 9 for 5\nrally Hawks\n"
+  left_last = begun.replace("sets 2", "sets 1/1") + "libero Hawks 9 for 5, rally Hawks, "
   expect complaint(left_last, "libero Hawks out") == "accepted"
   expect complaint(left_last, "libero Owls out") == refused
   expect complaint(left_last, "libero Hawks 9 for 6") == refused
@@ -176,13 +163,14 @@ test "outside a set, libero out is refused unless the last rally took that team'
 }
 
 test "the next set's serve ends the chance to write libero out" {
-  text = "sets 1/1 2\n{started}libero Hawks 9 for 5\nrally Hawks\n{lineups}"
+  text = "sets 1/1 2, {started(serving: "Owls")}libero Hawks 9 for 5, rally Hawks, {lineups()}"
   expect complaint(text + "libero Hawks out", "serve Owls") == "accepted"
   expect complaint(text + "serve Owls", "libero Hawks out") == "the team has no libero on court"
 }
 
 test "a refused substitution names the right players" {
-  text = "pairs strict\n{started}sub Hawks 7 for 3\nlibero Hawks 9 for 6\n"
+  text = "pairs strict, {started(hawks: 10, liberos: "8 9")}"
+    + "sub Hawks 7 for 3, libero Hawks 9 for 6, "
   expect complaint(text, "sub Hawks 11 for 1") == "11 isn't on the team's roster"
   expect complaint(text, "sub Hawks 3 for 11") == "11 isn't on court"
   expect complaint(text, "sub Hawks 2 for 1") == "2 is already on court"
@@ -191,16 +179,15 @@ test "a refused substitution names the right players" {
     == "3 may only return to her original place in the order, which 7 holds"
   expect complaint(text, "sub Hawks 3 for 1")
     == "3 may only return to her original place in the order, which 7 holds"
-  expect complaint(text.replace("libero 8 9", "libero 9"), "sub Hawks 8 for 7")
-    == "only 3 may come in for 7"
+  expect complaint(text, "sub Hawks 10 for 7") == "only 3 may come in for 7"
   expect complaint(text + "sub Hawks 3 for 7", "sub Hawks 7 for 3")
     == "3 has been out and come back, which ends her pair"
-  expect complaint("substitutions 1\n{text}", "sub Hawks 3 for 7")
+  expect complaint("substitutions 1, {text}", "sub Hawks 3 for 7")
     == "the team has no substitutions left in this set"
 }
 
 test "a refused injury names the right players" {
-  text = "{started}sub Hawks 7 for 3\nlibero Hawks 9 for 6\n"
+  text = started(liberos: "8 9") + "sub Hawks 7 for 3, libero Hawks 9 for 6, "
   expect complaint(text, "injury Hawks 3") == `expected a line like "injury Hawks 8 for 3"`
   expect complaint(text, "injury Hawks 8 for 1") == "8 is a libero, and can't be in an injury entry"
   expect complaint(text, "injury Hawks 3 for 6")
@@ -209,48 +196,48 @@ test "a refused injury names the right players" {
     == "3 may only return to her original place in the order, which 7 holds"
   expect complaint(text + "INJURY hawks 3 For 7", "injury Hawks 7 for 3")
     == "7 was hurt, and can't come in again in this set"
-  expect complaint(teams + lineups, "injury Hawks 7 for 3").starts_with("no set is being played")
+  expect complaint(teams() + lineups(), "injury Hawks 7 for 3")
+    .starts_with("no set is being played")
 }
 
 test "an entry that has the waiting player coming in says how to bring her back" {
   line = "{each("sub", "injury", "libero")} Hawks 6 for {each(9, 4, 6, 7, 8, 99)}"
-  expect complaint(started + "libero Hawks 9 for 6", line)
+  expect complaint(started(liberos: "8 9") + "libero Hawks 9 for 6", line)
     == `the libero is in for 6: to bring 6 back, enter "libero TEAM out"`
 }
 
 test "the libero has to go out first only if nothing else is wrong" {
-  text = "pairs strict\n{started}sub Hawks 7 for 6\nlibero Hawks 9 for 7\n"
+  text = "pairs strict, {started()}sub Hawks 7 for 6, libero Hawks 9 for 7, "
   line = "{each("sub", "injury")} Hawks 6 for 7"
   expect complaint(text, line) == "the libero is in for 7, and has to go out first"
   expect complaint(text + "libero Hawks out", line) == "accepted"
-  expect complaint(text.replace("libero 8 9", "libero 9"), "sub Hawks 8 for 7")
-    == "only 6 may come in for 7"
+  expect complaint(text, "sub Hawks 8 for 7") == "only 6 may come in for 7"
 }
 
 test "a strict pair that an injury ended is explained" {
-  text = "pairs strict\n{started}sub Hawks 7 for 3\n".replace("libero 8 9", "libero 9")
+  text = "pairs strict, {started()}sub Hawks 7 for 3, "
   expect complaint(text + "injury Hawks 8 for 7", "sub Hawks 3 for 8")
     == "8 came in for a hurt player, so her place has no more substitutions in this set"
 }
 
 test "a refused libero entry names the right players" {
-  expect complaint(started, "libero Hawks 7 for 6") == "7 isn't a libero in this set"
-  expect complaint(started, "libero Hawks out") == "the team has no libero on court"
+  expect complaint(started(), "libero Hawks 7 for 6") == "7 isn't a libero in this set"
+  expect complaint(started(), "libero Hawks out") == "the team has no libero on court"
 
-  serving = started + "rally Hawks\n"
-  expect complaint("libero-serves no\n{serving}", "libero Hawks 9 for 2")
+  serving = started(serving: "Owls") + "rally Hawks, "
+  expect complaint("libero-serves no, {serving}", "libero Hawks 9 for 2")
     == "a libero may not serve in this league"
-  has_served = serving + "libero Hawks 9 for 2\nrally Owls\nrally Hawks"
+  has_served = serving + "libero Hawks 9 for 2, rally Owls, rally Hawks"
   expect complaint(has_served, "libero Hawks 9 for 3")
     == "in this set a libero may only serve in the place that 2 holds"
 }
 
 test "any kind of space separates words, as in text from a phone or a web page" {
   space = each("\u{a0}", "\u{2009}", "\u{202f}", "\u{3000}")
-  expect reader_of("team Hawks{space}1 2 3 4 5 6 7") == reader_of("team Hawks 1 2 3 4 5 6 7")
+  expect reader_after("team Hawks{space}1 2 3 4 5 6 7") == reader_after("team Hawks 1 2 3 4 5 6 7")
 
-  text = "sets 25 15\n{started} \n #A comment\nsub Hawks 7 for 3 \nrally Hawks # Another one"
-  expect reader_of(text.replace(" ", space)) == reader_of(text)
+  text = "sets 25 15\n{started()} \n #A comment\nsub Hawks 7 for 3 \nrally Hawks # Another one"
+  expect reader_after(text.replace(" ", space)) == reader_after(text)
 }
 
 // Everything that Unicode says must end a line.
@@ -261,14 +248,14 @@ fn line_end() -> Str {
 test "two lines are never read as one, whatever ends the first" {
   first = each("# A comment", "#", "rally Hawks # A comment", "rally Hawks", "rally")
   second = each("rally Owls", "  sub Hawks 7 for 3", "Owls")
-  expect complaint(started, "{first}{line_end()}{second}").starts_with("this is several lines")
+  expect complaint(started(), "{first}{line_end()}{second}").starts_with("this is several lines")
 }
 
 test "a line may have a line break before or after it" {
   line = each("", "# A comment", "rally Hawks", "rally Hawks # A comment")
-  var reader = reader_of(started)
+  var reader = reader_after(started())
   reader.read_line("{line_end()}{line}{line_end()}")
-  expect reader == reader_of(started + line)
+  expect reader == reader_after(started() + line)
 }
 
 test "a caller may pass on a file's first line with its byte order mark" {
@@ -281,18 +268,18 @@ test "every kind of line, good or bad, is read the same after byte order marks" 
   for setting in Setting.all { lines.push(setting.example) }
   for action in Action.all { lines.push(action.example.cut('"').0) }
 
-  text = each("", teams, teams + lineups, started.replace("libero 8 9", "libero 9"))
+  text = each("", teams(), teams() + lineups(), started())
   marks = each("\u{feff}", "\u{feff}\u{feff}", "\r\n\u{feff}")
   for line in lines {
     answer = complaint(text, line)
     expect complaint(text, marks + line) == answer
     if answer == "accepted" {
-      expect reader_of(text + marks + line) == reader_of(text + line)
+      expect reader_after(text + marks + line) == reader_after(text + line)
     }
   }
 }
 
 test "a byte order mark that doesn't start a line still counts" {
-  expect complaint(started, " \u{feff}rally Owls") == "a line can't begin with \"\u{feff}rally\""
-  expect complaint(started, "rally Owls\u{feff}") == "there's no team called Owls\u{feff}"
+  expect complaint(started(), " \u{feff}rally Owls") == "a line can't begin with \"\u{feff}rally\""
+  expect complaint(started(), "rally Owls\u{feff}") == "there's no team called Owls\u{feff}"
 }

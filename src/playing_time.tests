@@ -1,13 +1,11 @@
-import ./notation { Reader }
+import ./helpers { book_after }
 
-const teams = "sets 2 2 2, team Hawks 10 9 7 6 5 4 3 2 1, team Owls 1 2 3 4 5 6,"
-const start = "lineup Hawks 1 2 3 4 5 6 libero 9, lineup Owls 1 2 3 4 5 6, serve Hawks,"
+const start = "lineup Hawks 1 2 3 4 5 6 libero 9, lineup Owls 1 2 3 4 5 6, serve Hawks, "
 
-// The entries are separated by commas.
+// Each set goes to 2. The Hawks are listed by falling number, and the Owls share their numbers.
 fn times_after(entries: Str) -> Both<PlayingTimes> {
-  var reader = Reader.new()
-  for line in (teams + entries).split(',') { reader.read_line(line) }
-  playing_times(reader.book else panic("both teams are listed"))
+  rosters = "team Hawks 10 9 7 6 5 4 3 2 1, team Owls 1 2 3 4 5 6"
+  playing_times(book_after("sets 2 2 2, {rosters}, {entries}"))
 }
 
 test "the whole roster is listed by rising number, even before any set" {
@@ -29,7 +27,7 @@ test "the rally that rotates the libero off still counts for her" {
 }
 
 test "a set counts once for a player, and only if she played a rally in it" {
-  first = "sub Hawks 7 for 1, rally Hawks, sub Hawks 10 for 7, sub Hawks 7 for 10, rally Hawks,"
+  first = "sub Hawks 7 for 1, rally Hawks, sub Hawks 10 for 7, sub Hawks 7 for 10, rally Hawks, "
   times = times_after(start + first + start + "rally Owls").home
   expect times[10] == PlayingTime {}
   expect times[7] == PlayingTime { sets: 1, rallies: 2, serves: 2 }

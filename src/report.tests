@@ -1,19 +1,10 @@
-import ./notation { Reader }
-
-const teams = "team Hawks 1 2 3 4 5 6 8 7 9\nteam Owls 11 12 13 14 15 16\n"
-const home_lineup = "lineup Hawks 1 2 3 4 5 6 libero 9\n"
-const lineups = home_lineup + "lineup Owls 11 12 13 14 15 16\n"
-const start = lineups + "serve Hawks\n"
-
-fn shown(text: Str) -> Text {
-  var reader = Reader.new()
-  for line in text.lines() { reader.read_line(line) }
-  show(reader.book else panic("both teams are listed"))
-}
+import ./helpers { lineups, report_after, started, teams }
 
 test "a set in play shows the courts, the servers and the changes allowed" {
-  plays = "libero Hawks 9 for 1\nrally Hawks\nrally Owls\ntimeout Hawks\nsub Hawks 7 for 3\n"
-  expect shown("sets 25/27\n" + teams + start + plays) == """
+  // The Hawks' roster is out of order, and the Owls have no bench.
+  rosters = "team Hawks 1 2 3 4 5 6 8 7 9, team Owls 11 12 13 14 15 16"
+  plays = "libero Hawks 9 for 1, rally Hawks, rally Owls, timeout Hawks, sub Hawks 7 for 3"
+  expect report_after("sets 25/27, {rosters}, {lineups()}serve Hawks, {plays}") == """
     Sets: Hawks 0, Owls 0
     Set 1: Hawks 1, Owls 1 (playing to 25, capped at 27)
     Next server: Owls 12
@@ -47,38 +38,40 @@ test "a set in play shows the courts, the servers and the changes allowed" {
 }
 
 test "a libero's leaving is shown until the next rally" {
-  text = teams + start + "libero Hawks 9 for 5\nrally Owls\nrally Hawks\n"
-  expect shown(text).contains("Libero 9 has just rotated off\n")
-  expect not shown(text + "rally Hawks").contains("rotated off")
+  text = started() + "libero Hawks 9 for 5, rally Owls, rally Hawks, "
+  expect report_after(text).contains("Libero 9 has just rotated off\n")
+  expect not report_after(text + "rally Hawks").contains("rotated off")
 }
 
 test "after a libero rotates off, libero out is listed for as long as it's accepted" {
-  text = teams + start + "libero Hawks 9 for 5\nrally Owls\nrally Hawks\n"
-  expect shown(text + each("", "timeout Hawks", "sub Hawks 7 for 3")).contains("  libero out\n")
-  expect not shown(text + each("libero Hawks out", "rally Hawks")).contains("libero out")
+  text = started() + "libero Hawks 9 for 5, rally Owls, rally Hawks, "
+  expect report_after(text + each("", "timeout Hawks", "sub Hawks 7 for 3"))
+    .contains("  libero out\n")
+  expect not report_after(text + each("libero Hawks out", "rally Hawks")).contains("libero out")
 }
 
 test "a league may have no limit on substitutions" {
-  expect shown("substitutions unlimited\n" + teams + start)
+  expect report_after("substitutions unlimited, " + started())
     .contains("Substitutions left: no limit\n")
 }
 
 test "between sets, it says what's missing" {
   level = "Sets: Hawks 0, Owls 0\nSet 1 is waiting for"
-  expect shown(teams) == "{level} a lineup from Hawks and Owls\n"
-  expect shown(teams + home_lineup) == "{level} a lineup from Owls\n"
-  expect shown(teams + lineups) == "{level} the first serve\n"
+  expect report_after(teams()) == "{level} a lineup from Hawks and Owls\n"
+  expect report_after(teams() + "lineup Hawks 1 2 3 4 5 6 libero 9")
+    == "{level} a lineup from Owls\n"
+  expect report_after(teams() + lineups()) == "{level} the first serve\n"
 }
 
 test "a finished match shows each set and the outcome" {
-  first = teams + start + "rally Owls\nrally Owls\n"
-  expect shown("sets 2\n" + first)
+  first = started() + "rally Owls, rally Owls, "
+  expect report_after("sets 2, " + first)
     == "Sets: Hawks 0, Owls 1\nSet 1: Hawks 0, Owls 2\nMatch won by Owls\n"
-  expect shown("sets 2 1/1\n" + first + start + "rally Hawks")
+  expect report_after("sets 2 1/1, " + first + lineups() + "serve Hawks, rally Hawks")
     == "Sets: Hawks 1, Owls 1\nSet 1: Hawks 0, Owls 2\nSet 2: Hawks 1, Owls 0\nMatch drawn\n"
 }
 
 test "a team's name can't control the terminal" {
-  expect shown("team A\u{1b}[2J 1 2 3 4 5 6\nteam B 1 2 3 4 5 6")
+  expect report_after("team A\u{1b}[2J 1 2 3 4 5 6, team B 1 2 3 4 5 6")
     .starts_with("Sets: A\u{fffd}[2J 0, B 0\n")
 }

@@ -1,7 +1,7 @@
 import ./court { Swap }
 import ./league { Points, SetLength }
 
-fn book_of(lengths: [Points], plays_all_sets: Bool = false) -> Scorebook {
+fn empty_book(lengths: [Points], plays_all_sets: Bool = false) -> Scorebook {
   sets = lengths.map(points => SetLength { points })
   roster = Set.of<Player>([1, 2, 3, 4, 5, 6, 7])
   teams = Both { home: Team { name: "Hawks", roster }, away: Team { name: "Owls", roster } }
@@ -27,7 +27,7 @@ fn Scorebook.play_sets(edit self, winners: [Side]) {
 }
 
 test "each set has its own length, and the last decides the match" {
-  var book = book_of([25, 21, 15])
+  var book = empty_book([25, 21, 15])
   book.play_sets([:home, :away])
   expect book.outcome() is none
   book.play_sets([:away])
@@ -36,14 +36,14 @@ test "each set has its own length, and the last decides the match" {
 }
 
 test "a match ends once a team has won most of its sets" {
-  var book = book_of([25, 25, 15])
+  var book = empty_book([25, 25, 15])
   book.play_sets([:home, :home])
   expect book.outcome() == :won(:home)
   expect book.record(plain_lineup(:home)) fails :match_is_over
 }
 
 test "a league may play all its sets" {
-  var book = book_of([25, 25, 15], plays_all_sets: true)
+  var book = empty_book([25, 25, 15], plays_all_sets: true)
   book.play_sets([:home, :home])
   expect book.outcome() is none
   book.play_sets([:away])
@@ -51,13 +51,13 @@ test "a league may play all its sets" {
 }
 
 test "an even number of sets can be drawn" {
-  var book = book_of([25, 25])
+  var book = empty_book([25, 25])
   book.play_sets([:home, :away])
   expect book.outcome() == :drawn
 }
 
 test "half of an even number of sets doesn't decide the match" {
-  var book = book_of([25, 25, 25, 25])
+  var book = empty_book([25, 25, 25, 25])
   book.play_sets([:away, :away])
   expect book.outcome() is none
   book.play_sets([:away])
@@ -65,7 +65,7 @@ test "half of an even number of sets doesn't decide the match" {
 }
 
 test "every set needs both lineups, and then a first serve" {
-  var book = book_of([25, 25, 15])
+  var book = empty_book([25, 25, 15])
   if each(false, true) { book.play_sets([:home]) }
   book.record(plain_lineup(:home))
   expect book.record(:first_serve(:home)) fails :lineup_missing
@@ -77,7 +77,7 @@ test "every set needs both lineups, and then a first serve" {
 }
 
 test "a new set gives back the substitutions, the timeouts and the choice of place" {
-  var book = book_of([25, 25, 15])
+  var book = empty_book([25, 25, 15])
   for outgoing in 1..=2 {
     book.start()
     book.record(:play(:substitution(:home, Swap { incoming: 7, outgoing })))
@@ -89,7 +89,7 @@ test "a new set gives back the substitutions, the timeouts and the choice of pla
 }
 
 test "a second lineup replaces the first, unless it's refused" {
-  var book = book_of([25])
+  var book = empty_book([25])
   for side in Side.all { book.record(plain_lineup(side)) }
   book.record(:lineup(:away, Lineup { starters: [7, 6, 5, 4, 3, 2] }))
   expect book.record(:lineup(:away, Lineup { starters: [1, 2, 3, 4, 5, 8] })) fails :not_on_roster(
@@ -105,7 +105,7 @@ test "a second lineup replaces the first, unless it's refused" {
 }
 
 test "a set's log has its last lineups and its accepted plays, and leads to the same set" {
-  var book = book_of([2, 25, 15])
+  var book = empty_book([2, 25, 15])
   book.play_sets([:home])
   for side in Side.all { book.record(plain_lineup(side)) }
   book.record(:lineup(:away, Lineup { starters: [7, 6, 5, 4, 3, 2] }))

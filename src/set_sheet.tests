@@ -1,18 +1,8 @@
-import ./notation { Reader }
+import ./helpers { book_after, started }
 
-const start = """
-  team Hawks 1 2 3 4 5 6 7 8 9
-  team Owls 11 12 13 14 15 16 17
-  lineup Hawks 1 2 3 4 5 6 libero 8 9
-  lineup Owls 11 12 13 14 15 16
-  serve Hawks
-  """
-
-// The entries are separated by commas, and the set goes to 3.
+// The set goes to 3.
 fn blocks_after(entries: Str) -> Both<Block> {
-  var reader = Reader.new()
-  for line in "sets 3\n{start}\n{entries.replace(",", "\n")}".lines() { reader.read_line(line) }
-  SetSheet.of(reader.book else panic("both teams are listed"), 0).blocks
+  SetSheet.of(book_after("sets 3, " + started(liberos: "8 9") + entries), 0).blocks
 }
 
 test "a player who hasn't served yet gets no mark" {
@@ -34,7 +24,7 @@ test "within a turn, the server is marked again only if she's a different player
 }
 
 test "each turn of service names its server, even if she served the row's last turn" {
-  blocks = blocks_after("rally Owls, rally Hawks,".repeat(6) + "rally Owls")
+  blocks = blocks_after("rally Owls, rally Hawks, ".repeat(6) + "rally Owls")
   expect blocks.home.rows[0].marks
     == [:server(1), :lost_serve, :side_out(6), :server(1), :lost_serve]
 }
@@ -65,7 +55,7 @@ fn spells_after(entries: Str) -> List<Text> {
 }
 
 test "a spell ends when the libero goes out, moves or gives way" {
-  begun = "libero Hawks 9 for 6, rally Hawks,"
+  begun = "libero Hawks 9 for 6, rally Hawks, "
   expect spells_after(begun + each("", "timeout Hawks", "sub Hawks 7 for 5")) == ["9>6 0-0.."]
   expect spells_after(begun + "libero Hawks out") == ["9>6 0-0..1-0"]
   expect spells_after(begun + "libero Hawks 9 for 5") == ["9>6 0-0..1-0", "9>5 1-0.."]
@@ -79,15 +69,15 @@ test "a spell without a rally is listed" {
 }
 
 test "a spell ends after the rally that rotates her off, and libero out adds nothing" {
-  rotated_off = "libero Hawks 9 for 5, rally Owls, rally Hawks,"
+  rotated_off = "libero Hawks 9 for 5, rally Owls, rally Hawks, "
   expect spells_after(rotated_off + each("", "libero Hawks out", "rally Hawks, rally Hawks"))
     == ["9>5 0-0..1-1"]
 }
 
 test "a spell ends with the set, whether or not the last rally rotates her off" {
   waiting = each(5, 6)
-  begun = "libero Hawks 9 for {waiting},"
-  expect spells_after(begun + "rally Owls,".repeat(3)) == ["9>{waiting} 0-0..0-3"]
+  begun = "libero Hawks 9 for {waiting}, "
+  expect spells_after(begun + "rally Owls, ".repeat(3)) == ["9>{waiting} 0-0..0-3"]
   expect spells_after(begun + "rally Hawks, rally Hawks, rally Owls, rally Hawks")
     == ["9>{waiting} 0-0..3-1"]
 }

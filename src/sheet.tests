@@ -1,17 +1,11 @@
-import ./notation { Reader }
-
-fn shown(text: Str) -> Text {
-  var reader = Reader.new()
-  for line in text.lines() { reader.read_line(line) }
-  show(reader.book else panic("both teams are listed"))
-}
+import ./helpers { sheet_after }
 
 test "before any set, the sheet lists the rosters by rising number" {
   text = """
     team Hawks 12 3 10 2 1 7
     team Owls 11 12 13 14 15 16
     """
-  expect shown(text) == """
+  expect sheet_after(text) == """
     Sets: Hawks 0, Owls 0
     Set 1 is waiting for a lineup from Hawks and Owls
 
@@ -58,7 +52,7 @@ test "a row names everyone substituted into it, and each new server" {
     sub Hawks 8 for 2
     rally Owls
     """
-  expect shown(text) == """
+  expect sheet_after(text) == """
     Sets: Hawks 0, Owls 0
     Set 1: Hawks 6, Owls 2 (playing to 25)
     Next server: Owls 13
@@ -111,7 +105,8 @@ test "a row names everyone substituted into it, and each new server" {
 
 test "a team's name can't control the terminal" {
   team = "A\u{1b}[2J 1 2 3 4 5 6"
-  page = shown("team {team}\nteam B 1 2 3 4 5 6\nlineup {team}\nlineup B 1 2 3 4 5 6\nserve B")
+  page =
+    sheet_after("team {team}\nteam B 1 2 3 4 5 6\nlineup {team}\nlineup B 1 2 3 4 5 6\nserve B")
   expect page.contains("Set 1, A\u{fffd}[2J, received first\n") and not page.contains("\u{1b}")
 }
 
@@ -135,7 +130,7 @@ test "changes are listed by kind, and a libero's spells in order" {
     libero Hawks 10 for 2
     rally Owls
     """
-  expect shown(text) == """
+  expect sheet_after(text) == """
     Sets: Hawks 0, Owls 0
     Set 1: Hawks 2, Owls 3 (playing to 25)
     Next server: Owls 12
@@ -211,7 +206,7 @@ test "a finished match has every set, and totals for them all" {
     rally Hawks
     rally Hawks
     """
-  expect shown(text) == """
+  expect sheet_after(text) == """
     Sets: Hawks 2, Owls 0
     Set 1: Hawks 3, Owls 2
     Set 2: Hawks 3, Owls 1
@@ -302,7 +297,7 @@ test "between sets, a row shows each of its turns of service" {
     rally Hawks
     lineup Hawks 2 3 4 5 6 1
     """
-  expect shown(text) == """
+  expect sheet_after(text) == """
     Sets: Hawks 1, Owls 0
     Set 1: Hawks 9, Owls 7
     Set 2 is waiting for a lineup from Owls
