@@ -1,7 +1,9 @@
-// What the tests share: the start of a scorebook, and the ways to read one.
+// What the tests share: the start of a scorebook, the ways to read one, and the saved pages.
 //
 // A test writes its scorebook as text in which ", " also ends a line, so that a few entries fit on
 // one line of the test.
+import server/scenarios { CommandResult, run_command }
+import ./main
 import ./notation { Reader }
 import ./report
 import ./scorebook { Scorebook }
@@ -49,4 +51,39 @@ pub fn complaint(text: Str, line: Str) -> Text {
   }
 
   "accepted"
+}
+
+// Runs the real main on a simulated machine, so the test has to say `with scenarios`.
+pub fn run_on(text: Str, args: Str = "") -> CommandResult {
+  var run = CommandResult {}
+  scenarios.run(main.main, autostart: false, () => {
+    run = run_command(args, input: as_file(text))
+  })
+
+  run
+}
+
+// What the command prints for a scorebook that it has to accept.
+pub fn printed(text: Str, args: Str = "") -> Text {
+  run = run_on(text, args)
+  expect run.exit_code == 0 and run.stderr == ""
+  run.stdout
+}
+
+// How the command ends at a bad line. The page shows the match as it stood before that line.
+pub fn stopped_at(line: Int, reason: Str, page: Str) -> CommandResult {
+  CommandResult {
+    exit_code: 1,
+    stdout: "Before line {line}:\n{page}",
+    stderr: "scorebook: line {line}: {reason}\n",
+  }
+}
+
+const pages = embed "../test/pages/"
+
+// A whole report or sheet, from test/pages/NAME.txt. A test first expects the lines that it's
+// about, and then compares the whole page with this.
+pub fn saved_page(name: Str) -> Text {
+  (_, bytes) = pages.first_where(page => page.0 == "{name}.txt") else panic("the page is saved")
+  bytes.utf8() else panic("a saved page is UTF-8")
 }
