@@ -1,3 +1,6 @@
+import server/scenarios
+import ./helpers { run_on, saved_page, started, stopped_at }
+
 fn court_with(starters: [Player; 6]) -> Court {
   Court.new(Set.of([1, 2, 3, 4, 5, 6, 7, 8, 9, 10]), Lineup { starters })
 }
@@ -49,6 +52,15 @@ test "a strict pair swaps out once, and back once" {
   expect court.sub(each(7, 8), 3, league) fails :pair_is_finished(3)
   expect court.sub(7, 4, league) fails :wrong_place(7, 3)
   court.sub(8, 4, league)
+}
+
+test "a finished strict pair takes no third player, and is offered none" with scenarios {
+  text = "pairs strict, substitutions 6, {started()}"
+    + "sub Hawks 7 for 3, rally Owls, sub Hawks 3 for 7, rally Hawks, sub Hawks 8 for 3"
+  run = run_on(text)
+  expect run.stdout.contains("sub 8 for 1, 2, 4, 5 or 6\n")
+  reason = "3 has been out and come back, which ends her pair"
+  expect run == stopped_at(12, reason, saved_page("before_sub_in_finished_pair"))
 }
 
 test "the nineteenth substitution is refused, unless the league has no limit" {

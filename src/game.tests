@@ -1,4 +1,6 @@
+import server/scenarios
 import ./court { Lineup }
+import ./helpers { run_on, saved_page, started, stopped_at }
 
 // Home starts 1 to 6 and serves first. Away starts 11 to 16. Home has 7 on the bench, and the
 // liberos 8 and 9.
@@ -51,6 +53,13 @@ test "each team has its own timeouts" {
   game.record(:timeout(:home))
   expect game.record(:timeout(:home)) fails :no_timeouts_left
   expect game.timeouts_left(:home) == 0 and game.timeouts_left(:away) == 1
+}
+
+test "a timeout over the limit stops the command" with scenarios {
+  text = "timeouts 1, substitutions unlimited, {started()}"
+    + "rally Hawks, timeout Owls, rally Hawks, timeout Owls"
+  reason = "the team has no timeouts left in this set"
+  expect run_on(text) == stopped_at(11, reason, saved_page("before_extra_timeout"))
 }
 
 fn Game.libero(edit self, incoming: Player, outgoing: Player) {

@@ -37,3 +37,21 @@ test "a libero line for the waiting player says how to bring her back" with scen
   reason = `the libero is in for 6: to bring 6 back, enter "libero TEAM out"`
   expect run_on(text) == stopped_at(8, reason, saved_page("before_waiting_player_returns"))
 }
+
+test "a libero is refused for a player who has rotated to the front row" with scenarios {
+  text = started() + "rally Owls, rally Hawks, libero Hawks 9 for 5"
+  reason = "5 is in the front row, where a libero can't play"
+  expect run_on(text) == stopped_at(8, reason, saved_page("before_libero_in_front_row"))
+}
+
+test "a libero who may not serve is refused for the server" with scenarios {
+  text = "libero-serves no, {started()}libero Hawks 9 for 1"
+  reason = "a libero may not serve in this league"
+  expect run_on(text) == stopped_at(7, reason, saved_page("before_libero_serves"))
+}
+
+test "a libero who has served is refused for the next server" with scenarios {
+  text = started() + "libero Hawks 9 for 1, rally Owls, rally Hawks, libero Hawks 9 for 2"
+  reason = "in this set a libero may only serve in the place that 1 holds"
+  expect run_on(text) == stopped_at(9, reason, saved_page("before_libero_serves_elsewhere"))
+}

@@ -29,6 +29,13 @@ test "a bad line stops the replay, and the match is shown as it stood" with scen
   expect run_on(text) == stopped_at(4, "15 is listed twice", waiting)
 }
 
+test "a malformed line in a CR LF file is numbered and explained" with scenarios {
+  text = started() + "rally Owls\nlibero Hawks 9\n"
+  reason = `expected a line like "libero Hawks 9 for 5" or "libero Hawks out"`
+  expect run_on(text.replace("\n", "\r\n"))
+    == stopped_at(7, reason, saved_page("before_malformed_line"))
+}
+
 test "input that isn't a scorebook" with scenarios {
   with_tool(() => {
     missing = `both teams have to be listed first, as in "team Hawks 1 2 3 4 5 6 7 9"`

@@ -1,4 +1,6 @@
+import server/scenarios
 import ./court { Swap }
+import ./helpers { lineups, printed, started }
 import ./league { Points, SetLength }
 
 fn empty_book(lengths: [Points], plays_all_sets: Bool = false) -> Scorebook {
@@ -50,10 +52,31 @@ test "a league may play all its sets" {
   expect book.outcome() == :won(:home)
 }
 
+test "a set that's played after the match is decided is reported" with scenarios {
+  text = "sets 2 2 2, play-all-sets yes, {started()}rally Hawks, rally Hawks, "
+    + "{lineups()}serve Owls, rally Owls, rally Hawks, rally Hawks, rally Hawks, "
+    + "{lineups()}serve Hawks, rally Owls, rally Owls"
+  expect printed(text) == """
+    Sets: Hawks 2, Owls 1
+    Set 1: Hawks 2, Owls 0
+    Set 2: Hawks 3, Owls 1
+    Set 3: Hawks 0, Owls 2
+    Match won by Hawks
+
+    """
+}
+
 test "an even number of sets can be drawn" {
   var book = empty_book([25, 25])
   book.play_sets([:home, :away])
   expect book.outcome() == :drawn
+}
+
+test "a draw is reported" with scenarios {
+  text = "sets 2 2/3, {started()}rally Hawks, rally Hawks, "
+    + "{lineups()}serve Owls, rally Hawks, rally Owls, rally Hawks, rally Owls, rally Owls"
+  expect printed(text)
+    == "Sets: Hawks 1, Owls 1\nSet 1: Hawks 2, Owls 0\nSet 2: Hawks 2, Owls 3\nMatch drawn\n"
 }
 
 test "half of an even number of sets doesn't decide the match" {
