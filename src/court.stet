@@ -9,6 +9,9 @@
 import ./league { League }
 import ./refusal { Refusal }
 
+// This file has the lineup, who stands where, and rotation. Its parts have the changes of player.
+part takeover, substitution, injury, libero
+
 // A shirt number.
 pub type Player = Int where it >= 0
 pub type Position = Int where 1 <= it <= 6
@@ -91,26 +94,6 @@ pub type Court {
 
   // A libero is never at the net.
   claim every position in 2..=4 { not @lineup.liberos.has(@player_at(position)) }
-
-pub spec fn Court.has_come_in(self, player: Player) -> Bool {
-  any swap in @substitutions { swap.incoming == player }
-}
-
-pub spec fn Court.has_gone_out(self, player: Player) -> Bool {
-  any swap in @substitutions { swap.outgoing == player }
-}
-
-pub spec fn Court.has_replaced_hurt(self, player: Player) -> Bool {
-  any injury in @injuries { injury.incoming == player }
-}
-
-pub spec fn Court.was_hurt(self, player: Player) -> Bool {
-  any injury in @injuries { injury.outgoing == player }
-}
-
-pub spec fn Court.shares_place_with_hurt(self, player: Player) -> Bool {
-  any injury in @injuries { @places.get(injury.outgoing) == @places.get(player) }
-}
 
 fn is_front_row(position: Position) -> Bool { position is 2..=4 }
 
@@ -241,254 +224,4 @@ pub fn Court.conceivable_swaps(self) -> List<Swap> {
 pub fn Court.place_held_by(self, player: Player) -> Place? {
   place = try @places.get(player)
   if @holders[place] == player { place } else { none }
-}
-
-fn Court.is_hurt(self, player: Player) -> Bool {
-  @injuries.any(injury => injury.outgoing == player)
-}
-
-fn Court.has_had_injury(self, place: Place) -> Bool {
-  @injuries.any(injury => @places.get(injury.outgoing) == place)
-}
-
-// These are all the conditions for an injury. A substitution only adds to them.
-pub spec fn Court.may_take_over(self, swap: Swap) -> Bool {
-  is_from_bench = @roster.has(swap.incoming)
-    and not @lineup.liberos.has(swap.incoming)
-    and not @holders.has(swap.incoming)
-  takes_own_place = any position: Position {
-    @player_at(position) == swap.outgoing
-      and not @has_libero_at(position)
-      and (@places.get(swap.incoming) else @place_at(position)) == @place_at(position)
-  }
-
-  is_from_bench and takes_own_place and not @was_hurt(swap.incoming)
-}
-
-// Why this player can't take over that one's place, even once no libero stands in it. These reasons
-// hold in any league, and for an injury as much as for a substitution.
-fn Court.takeover_refusal(self, swap: Swap) -> Refusal? {
-  claim (result is none and @replaced_by_libero() != swap.outgoing) == @may_take_over(swap)
-
-  Swap { incoming, outgoing } = swap
-  if @replaced_by_libero() == incoming { return :returns_by_libero_out(incoming) }
-  if not @roster.has(incoming) { return :not_on_roster(incoming) }
-  if @is_hurt(incoming) { return :hurt(incoming) }
-  if @lineup.liberos.has(incoming) { return :libero_in_substitution(incoming) }
-  if @lineup.liberos.has(outgoing) { return :libero_in_substitution(outgoing) }
-  if @place_held_by(incoming) is not none { return :already_on_court(incoming) }
-  place = @place_held_by(outgoing) else return :not_on_court(outgoing)
-
-  // This is the position that `may_take_over` asks for.
-  spec position = @position_of_place(place)
-  prove @place_at(position) == place and @holder_at(position) == outgoing
-
-  if @places.get(incoming) is some(original) and original != place {
-    return :wrong_place(incoming, @holders[original])
-  }
-
-  none
-}
-
-// This tells the scorer to take the libero out and try again, so it's the last reason to be
-// checked.
-fn Court.waiting_refusal(self, outgoing: Player) -> Refusal? {
-  if @replaced_by_libero() == outgoing { :replaced_by_libero(outgoing) } else { none }
-}
-
-// This is none if the league has no limit.
-pub fn Court.substitutions_left(self, league: League) -> Int? {
-  claim if league.substitutions is some(limit) {
-    result is some(left) and left + @substitutions.size == limit
-  } else {
-    result is none
-  }
-
-  (try league.substitutions) - @substitutions.size
-}
-
-// With open pairs, these are all the conditions. Strict pairs only add to them.
-pub spec fn Court.may_substitute(self, league: League, swap: Swap) -> Bool {
-  is_within_limit = if league.substitutions is some(limit) { @substitutions.size < limit }
-  @may_take_over(swap) and is_within_limit
-}
-
-// Either a starter goes out for the first time, or she comes back for the player who replaced her.
-// Neither can happen in a place that has had an injury.
-pub spec fn Court.fits_strict_pair(self, swap: Swap) -> Bool {
-  Swap { incoming, outgoing } = swap
-  opens_pair = @lineup.starters.has(outgoing) and not @has_gone_out(outgoing)
-  closes_pair = @lineup.starters.has(incoming)
-    and @substitutions.has(Swap { incoming: outgoing, outgoing: incoming })
-  (opens_pair or closes_pair) and not @shares_place_with_hurt(outgoing)
-}
-
-// Each substitution was of a starter and a substitute, and nobody has come in or gone out twice.
-// So a starter who has come back still holds her place, unless she was hurt.
-pub spec fn Court.has_strict_pairs(self) -> Bool {
-  every at, swap in @substitutions {
-    @lineup.starters.has(swap.incoming) != @lineup.starters.has(swap.outgoing)
-      and (if @lineup.starters.has(swap.incoming) {
-        @holders.has(swap.incoming) or @was_hurt(swap.incoming)
-      })
-      and every before in 0..at {
-        earlier = @substitutions[before]
-        earlier.incoming != swap.incoming and earlier.outgoing != swap.outgoing
-      }
-  }
-}
-
-// Why this substitution isn't allowed, or none if it is.
-pub fn Court.substitution_refusal(self, league: League, swap: Swap) -> Refusal? {
-  spec is_legal = @may_substitute(league, swap)
-
-  claim if result is none { is_legal }
-  claim if is_legal and league.pairs == :open { result is none }
-  claim if league.pairs == :strict and @has_strict_pairs() {
-    (result is none) == (is_legal and @fits_strict_pair(swap))
-  }
-
-  if @takeover_refusal(swap) is some(reason) { return reason }
-  if league.pairs == :strict and @strict_pair_refusal(swap) is some(reason) { return reason }
-  if @substitutions_left(league) is some(left) and left <= 0 { return :no_substitutions_left }
-  @waiting_refusal(swap.outgoing)
-}
-
-fn Court.strict_pair_refusal(self, swap: Swap) -> Refusal? {
-  place = @place_held_by(swap.outgoing) else panic("the outgoing player holds a place")
-  if @has_had_injury(place) { return :pair_ended_by_injury(swap.outgoing) }
-
-  starter = @lineup.starters[place]
-  if @substitutions.any(earlier => earlier.incoming == starter) {
-    return :pair_is_finished(starter)
-  }
-
-  if swap.outgoing == starter or swap.incoming == starter { return none }
-  :only_starter_returns(starter, swap.outgoing)
-}
-
-// The incoming player stands where the outgoing one stood, and nobody else has moved.
-pub spec fn is_swapped(before: Court, after: Court, swap: Swap) -> Bool {
-  every position: Position {
-    was = before.player_at(position)
-    after.player_at(position) == if was == swap.outgoing { swap.incoming } else { was }
-  }
-}
-
-pub fn Court.substitute(edit self, league: League, swap: Swap) fails Refusal {
-  claim fails == ((old self).substitution_refusal(league, swap) is not none)
-  claim if fails { identical(self, old self) }
-  claim if succeeds {
-    is_swapped(old self, self, swap) and @substitutions == old @substitutions + [swap]
-  }
-
-  claim if league.pairs == :strict and (old self).has_strict_pairs() { @has_strict_pairs() }
-
-  if @substitution_refusal(league, swap) is some(reason) { fail reason }
-  place = @place_held_by(swap.outgoing) else panic("the outgoing player is on court")
-  @holders[place] = swap.incoming
-  @places[swap.incoming] = place
-  @substitutions.push(swap)
-}
-
-// Why this hurt player can't be replaced by this one, or none if she can. The league has no say.
-pub fn Court.injury_refusal(self, swap: Swap) -> Refusal? {
-  claim (result is none) == @may_take_over(swap)
-
-  reason = @takeover_refusal(swap) else return @waiting_refusal(swap.outgoing)
-  if reason is :libero_in_substitution(libero) { :libero_in_injury(libero) } else { reason }
-}
-
-pub fn Court.replace_hurt_player(edit self, swap: Swap) fails Refusal {
-  claim fails == ((old self).injury_refusal(swap) is not none)
-  claim if fails { identical(self, old self) }
-  claim if succeeds {
-    is_swapped(old self, self, swap) and @injuries == old @injuries + [swap]
-  }
-
-  claim if (old self).has_strict_pairs() { @has_strict_pairs() }
-
-  if @injury_refusal(swap) is some(reason) { fail reason }
-  place = @place_held_by(swap.outgoing) else panic("the outgoing player is on court")
-  @holders[place] = swap.incoming
-  @places[swap.incoming] = place
-  @injuries.push(swap)
-}
-
-// The player who is waiting on the bench while a libero stands in for her.
-pub fn Court.replaced_by_libero(self) -> Player? {
-  claim every position: Position { (result == @holder_at(position)) == @has_libero_at(position) }
-
-  if @libero is :on_court(_, place) { @holders[place] } else { none }
-}
-
-// A libero may replace anyone else in the back row. Only the serve can stop her.
-pub spec fn Court.may_bring_libero_in(self, league: League, swap: Swap, is_serving: Bool) -> Bool {
-  may_serve = league.libero_may_serve and (@libero_serving_place else @rotation) == @rotation
-
-  @lineup.liberos.has(swap.incoming)
-    and swap.incoming != swap.outgoing
-    and (swap.outgoing == @player_at(5)
-      or swap.outgoing == @player_at(6)
-      or (swap.outgoing == @player_at(1) and (may_serve or not is_serving)))
-}
-
-// Why this libero can't come in for this player, or none if she can.
-pub fn Court.libero_refusal(self, league: League, swap: Swap, is_serving: Bool) -> Refusal? {
-  claim (result is none) == @may_bring_libero_in(league, swap, is_serving)
-
-  Swap { incoming, outgoing } = swap
-  if @replaced_by_libero() == incoming { return :returns_by_libero_out(incoming) }
-  if not @lineup.liberos.has(incoming) { return :not_a_libero(incoming) }
-  position = @position_of(outgoing) else return :not_on_court(outgoing)
-  if incoming == outgoing { return :already_on_court(incoming) }
-  if is_front_row(position) { return :libero_in_front_row(outgoing) }
-  if is_serving and position == 1 { @libero_serve_refusal(league) } else { none }
-}
-
-// Why a libero can't serve in this rotation, or none if she can.
-pub fn Court.libero_serve_refusal(self, league: League) -> Refusal? {
-  if not league.libero_may_serve { return :libero_may_not_serve }
-  place = try @libero_serving_place
-  if place == @place_at(1) { none } else { :libero_serves_elsewhere(@holders[place]) }
-}
-
-// The libero stands where the outgoing player stood, and every other position has its holder.
-pub spec fn has_libero_swapped(before: Court, after: Court, swap: Swap) -> Bool {
-  every position: Position {
-    is_replaced = before.player_at(position) == swap.outgoing
-    after.player_at(position)
-      == if is_replaced { swap.incoming } else { before.holder_at(position) }
-  }
-}
-
-// If a libero is already in for someone else, that player returns at the same time.
-pub fn Court.bring_libero_in(edit self, league: League, swap: Swap, is_serving: Bool)
-    fails Refusal {
-  claim fails == ((old self).libero_refusal(league, swap, is_serving) is not none)
-  claim if fails { identical(self, old self) } else { has_libero_swapped(old self, self, swap) }
-
-  if @libero_refusal(league, swap, is_serving) is some(reason) { fail reason }
-  position = @position_of(swap.outgoing) else panic("the outgoing player is on court")
-  @libero = :on_court(swap.incoming, @place_at(position))
-}
-
-pub spec fn Court.just_rotated_off(self) -> Player? {
-  if @libero is :rotated_off(libero) { libero } else { none }
-}
-
-// A scorer who sees the libero rotate off may well write that down, so it's accepted too.
-pub spec fn Court.may_take_libero_out(self) -> Bool {
-  @just_rotated_off() is not none or any player in @players() { @lineup.liberos.has(player) }
-}
-
-pub fn Court.libero_out_refusal(self) -> Refusal? {
-  claim (result is none) == @may_take_libero_out()
-
-  if @libero is :off_court { :no_libero_on_court } else { none }
-}
-
-pub fn Court.take_libero_out(edit self) fails Refusal {
-  if @libero_out_refusal() is some(reason) { fail reason }
-  @libero = :off_court
 }
