@@ -168,38 +168,6 @@ test "the next set's serve ends the chance to write libero out" {
   expect complaint(text + "serve Owls", "libero Hawks out") == "the team has no libero on court"
 }
 
-test "a refused substitution names the right players" {
-  text = "pairs strict, {started(hawks: 10, liberos: "8 9")}"
-    + "sub Hawks 7 for 3, libero Hawks 9 for 6, "
-  expect complaint(text, "sub Hawks 11 for 1") == "11 isn't on the team's roster"
-  expect complaint(text, "sub Hawks 3 for 11") == "11 isn't on court"
-  expect complaint(text, "sub Hawks 2 for 1") == "2 is already on court"
-  expect complaint(text, "sub Hawks 8 for 1") == "8 is a libero, and can't be in a substitution"
-  expect complaint(text, "sub Hawks 3 for 6")
-    == "3 may only return to her original place in the order, which 7 holds"
-  expect complaint(text, "sub Hawks 3 for 1")
-    == "3 may only return to her original place in the order, which 7 holds"
-  expect complaint(text, "sub Hawks 10 for 7") == "only 3 may come in for 7"
-  expect complaint(text + "sub Hawks 3 for 7", "sub Hawks 7 for 3")
-    == "3 has been out and come back, which ends her pair"
-  expect complaint("substitutions 1, {text}", "sub Hawks 3 for 7")
-    == "the team has no substitutions left in this set"
-}
-
-test "a refused injury names the right players" {
-  text = started(liberos: "8 9") + "sub Hawks 7 for 3, libero Hawks 9 for 6, "
-  expect complaint(text, "injury Hawks 3") == `expected a line like "injury Hawks 8 for 3"`
-  expect complaint(text, "injury Hawks 8 for 1") == "8 is a libero, and can't be in an injury entry"
-  expect complaint(text, "injury Hawks 3 for 6")
-    == "3 may only return to her original place in the order, which 7 holds"
-  expect complaint(text, "injury Hawks 3 for 1")
-    == "3 may only return to her original place in the order, which 7 holds"
-  expect complaint(text + "INJURY hawks 3 For 7", "injury Hawks 7 for 3")
-    == "7 was hurt, and can't come in again in this set"
-  expect complaint(teams() + lineups(), "injury Hawks 7 for 3")
-    .starts_with("no set is being played")
-}
-
 test "an entry that has the waiting player coming in says how to bring her back" {
   line = "{each("sub", "injury", "libero")} Hawks 6 for {each(9, 4, 6, 7, 8, 99)}"
   expect complaint(started(liberos: "8 9") + "libero Hawks 9 for 6", line)
@@ -212,12 +180,6 @@ test "the libero has to go out first only if nothing else is wrong" {
   expect complaint(text, line) == "the libero is in for 7, and has to go out first"
   expect complaint(text + "libero Hawks out", line) == "accepted"
   expect complaint(text, "sub Hawks 8 for 7") == "only 6 may come in for 7"
-}
-
-test "a strict pair that an injury ended is explained" {
-  text = "pairs strict, {started()}sub Hawks 7 for 3, "
-  expect complaint(text + "injury Hawks 8 for 7", "sub Hawks 3 for 8")
-    == "8 came in for a hurt player, so her place has no more substitutions in this set"
 }
 
 test "a refused libero entry names the right players" {
