@@ -1,3 +1,5 @@
+// Serving, scoring and timeouts in one set. Each kind of change has its own file of tests, which
+// shares these helpers.
 import server/scenarios
 import ./court { Lineup }
 import ./helpers { run_on, saved_page, started, stopped_at }
@@ -74,73 +76,6 @@ test "a timeout over the limit stops the command" with scenarios {
   expect run_on(text) == stopped_at(11, reason, saved_page("before_extra_timeout"))
 }
 
-test "a libero is refused in the front row" {
-  var game = game_of()
-  outgoing: Player = each(2, 3, 4)
-  expect game.record(home_libero(9, outgoing)) fails :libero_in_front_row(_)
-}
-
-test "a libero leaves when she would rotate to the front row" {
-  var game = game_of()
-  game.record(home_libero(9, 6))
-  play_rallies(edit game, "ah")
-  expect game.courts.home.players() == [2, 3, 4, 5, 9, 1]
-  play_rallies(edit game, "ah")
-  expect game.courts.home.players() == [3, 4, 5, 6, 1, 2]
-
-  // The scorer may write that down too, but only once.
-  game.record(:libero_out(:home))
-  expect game.courts.home.players() == [3, 4, 5, 6, 1, 2]
-  expect game.record(:libero_out(:home)) fails :no_libero_on_court
-}
-
-test "liberos swap without using a substitution, and only one is on court" {
-  var game = game_of(League { substitutions: 0 })
-  game.record(home_libero(9, 6))
-  game.record(home_libero(9, 5))
-  expect game.courts.home.players() == [1, 2, 3, 4, 9, 6]
-  game.record(home_libero(8, 9))
-  expect game.courts.home.players() == [1, 2, 3, 4, 8, 6]
-  game.record(home_libero(9, 6))
-  expect game.courts.home.players() == [1, 2, 3, 4, 5, 9]
-  expect game.record(home_libero(9, 9)) fails :already_on_court(9)
-  expect game.record(home_libero(8, 6)) fails :not_on_court(6)
-  expect game.record(home_libero(7, 5)) fails :not_a_libero(7)
-  game.record(:libero_out(:home))
-  expect game.courts.home.players() == [1, 2, 3, 4, 5, 6]
-}
-
-test "neither a libero nor the player she replaced is in a substitution" {
-  var game = game_of()
-  game.record(home_libero(9, 6))
-  expect game.record(home_sub(8, 3)) fails :libero_in_substitution(8)
-  expect game.record(home_sub(7, 9)) fails :libero_in_substitution(9)
-  expect game.record(home_sub(7, 6)) fails :replaced_by_libero(6)
-  expect game.record(home_sub(6, 3)) fails :returns_by_libero_out(6)
-}
-
-test "a libero who may not serve can take position 1 once the serve is lost" {
-  var game = game_of(League { libero_may_serve: false })
-  expect game.record(home_libero(9, 1)) fails :libero_may_not_serve
-  play_rallies(edit game, "a")
-  game.record(home_libero(9, 1))
-  play_rallies(edit game, "h")
-  expect game.courts.home.players() == [2, 3, 4, 5, 6, 9]
-}
-
-test "a libero's first serve fixes the one place where she serves" {
-  var game = game_of()
-  game.record(home_libero(9, 1))
-  game.record(:libero_out(:home))  // She hasn't served, so nothing is fixed yet.
-  play_rallies(edit game, "ah")
-  game.record(home_libero(9, 2))
-  play_rallies(edit game, "ah")
-  expect game.record(home_libero(each(8, 9), 3)) fails :libero_serves_elsewhere(2)
-  play_rallies(edit game, "ah".repeat(5))
-  game.record(home_libero(9, 2))
-  expect game.next_server(:home) == 9
-}
-
 fn pairs(swaps: [Swap]) -> Text {
   swaps.map(swap => "{swap.incoming}>{swap.outgoing}").join(" ")
 }
@@ -160,13 +95,4 @@ test "the allowed changes follow the play" {
   game.record(:libero_out(:home))
   game.record(home_sub(5, 7))
   expect game.allowed_substitutions(:home).is_empty()
-}
-
-test "neither a libero nor the player she replaced is in an injury" {
-  var game = game_of()
-  game.record(home_libero(9, 6))
-  expect game.record(home_injury(8, 3)) fails :libero_in_injury(8)
-  expect game.record(home_injury(7, 9)) fails :libero_in_injury(9)
-  expect game.record(home_injury(7, 6)) fails :replaced_by_libero(6)
-  expect game.record(home_injury(6, 3)) fails :returns_by_libero_out(6)
 }

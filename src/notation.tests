@@ -123,8 +123,6 @@ test "mistakes in the entries" {
   expect complaint(started(), "sub Hawks 7 3") == `expected a line like "sub Hawks 7 for 3"`
   expect complaint(started(), "libero Hawks 9")
     == `expected a line like "libero Hawks 9 for 5" or "libero Hawks out"`
-  expect complaint(started(), "libero Hawks 9 for 3")
-    == "3 is in the front row, where a libero can't play"
 }
 
 test "a lineup has exactly six starters" {
@@ -142,56 +140,6 @@ test "an entry at the wrong time is explained" {
   expect complaint("sets 1/1, {started()}rally Owls", "rally Owls") == "the match is over"
   expect complaint("timeouts 0, {started()}", "timeout Owls")
     == "the team has no timeouts left in this set"
-}
-
-test "outside a set, libero out is refused unless the last rally took that team's libero off" {
-  (sets, refused) = each(
-    ("sets 2", "the match is over"),
-    ("sets 2 2", "no set is being played: each starts with both lineups and the first serve"),
-  )
-  begun = "{sets}, " + started(serving: "Owls")
-  stayed_on = begun + "libero Hawks 9 for 6, rally Hawks, rally Hawks"
-  expect complaint(stayed_on, "libero Hawks out") == refused
-  left_earlier = begun + "libero Hawks 9 for 5, rally Hawks, rally Hawks"
-  expect complaint(left_earlier, "libero Hawks out") == refused
-
-  left_last = begun.replace("sets 2", "sets 1/1") + "libero Hawks 9 for 5, rally Hawks, "
-  expect complaint(left_last, "libero Hawks out") == "accepted"
-  expect complaint(left_last, "libero Owls out") == refused
-  expect complaint(left_last, "libero Hawks 9 for 6") == refused
-  expect complaint(left_last + "libero Hawks out", "libero Hawks out") == refused
-}
-
-test "the next set's serve ends the chance to write libero out" {
-  text = "sets 1/1 2, {started(serving: "Owls")}libero Hawks 9 for 5, rally Hawks, {lineups()}"
-  expect complaint(text + "libero Hawks out", "serve Owls") == "accepted"
-  expect complaint(text + "serve Owls", "libero Hawks out") == "the team has no libero on court"
-}
-
-test "an entry that has the waiting player coming in says how to bring her back" {
-  line = "{each("sub", "injury", "libero")} Hawks 6 for {each(9, 4, 6, 7, 8, 99)}"
-  expect complaint(started(liberos: "8 9") + "libero Hawks 9 for 6", line)
-    == `the libero is in for 6: to bring 6 back, enter "libero TEAM out"`
-}
-
-test "the libero has to go out first only if nothing else is wrong" {
-  text = "pairs strict, {started()}sub Hawks 7 for 6, libero Hawks 9 for 7, "
-  line = "{each("sub", "injury")} Hawks 6 for 7"
-  expect complaint(text, line) == "the libero is in for 7, and has to go out first"
-  expect complaint(text + "libero Hawks out", line) == "accepted"
-  expect complaint(text, "sub Hawks 8 for 7") == "only 6 may come in for 7"
-}
-
-test "a refused libero entry names the right players" {
-  expect complaint(started(), "libero Hawks 7 for 6") == "7 isn't a libero in this set"
-  expect complaint(started(), "libero Hawks out") == "the team has no libero on court"
-
-  serving = started(serving: "Owls") + "rally Hawks, "
-  expect complaint("libero-serves no, {serving}", "libero Hawks 9 for 2")
-    == "a libero may not serve in this league"
-  has_served = serving + "libero Hawks 9 for 2, rally Owls, rally Hawks"
-  expect complaint(has_served, "libero Hawks 9 for 3")
-    == "in this set a libero may only serve in the place that 2 holds"
 }
 
 test "any kind of space separates words, as in text from a phone or a web page" {

@@ -37,19 +37,6 @@ test "a set in play shows the courts, the servers and the changes allowed" {
     """
 }
 
-test "a libero's leaving is shown until the next rally" {
-  text = started() + "libero Hawks 9 for 5, rally Owls, rally Hawks, "
-  expect report_after(text).contains("Libero 9 has just rotated off\n")
-  expect not report_after(text + "rally Hawks").contains("rotated off")
-}
-
-test "after a libero rotates off, libero out is listed for as long as it's accepted" {
-  text = started() + "libero Hawks 9 for 5, rally Owls, rally Hawks, "
-  expect report_after(text + each("", "timeout Hawks", "sub Hawks 7 for 3"))
-    .contains("  libero out\n")
-  expect not report_after(text + each("libero Hawks out", "rally Hawks")).contains("libero out")
-}
-
 test "a league may have no limit on substitutions" {
   expect report_after("substitutions unlimited, " + started())
     .contains("Substitutions left: no limit\n")
