@@ -133,145 +133,97 @@ pub fn Scorebook.outcome(self) -> Outcome? {
   if home > away { :won(:home) } else if away > home { :won(:away) } else { :drawn }
 }
 
-// Before a set, the book takes a valid lineup, or a first serve once it has both lineups.
-pub spec fn prepares_set(book: Scorebook, entry: Entry) -> Bool {
-  match entry {
-    :lineup(side, lineup) => is_valid_lineup(book.teams.of(side).roster, lineup)
-    :first_serve(_) => every side: Side { book.next_lineup(side) is not none }
-    :play(_) => false
-  }
-}
-
-// Each team starts from its own roster and lineup, with nothing carried over from an earlier set.
-pub spec fn is_new_set(before: Scorebook, game: Game) -> Bool {
-  every side: Side {
-    before.next_lineup(side) is some(lineup)
-      and starts_from(game.courts.of(side), before.teams.of(side).roster, lineup)
-      and game.score.of(side) == 0
-      and game.timeouts_taken.of(side) == 0
-  }
-}
-
-// A first serve opens a log, a play goes at the end of the latest one, and nothing else changes.
-pub spec fn is_logged(before: Scorebook, after: Scorebook, entry: Entry) -> Bool {
-  match entry {
-    :lineup(_, _) => identical(after.logs, before.logs)
-    :first_serve(first) => after.logs.last() is some(log)
-      and identical(after.logs, before.logs + [log])
-      and log.served_first == first
-      and log.plays.is_empty()
-      and every side: Side {
-        identical(before.next_lineup(side), some(log.lineups.of(side)))
-      }
-    :play(play) => before.logs.last() is some(was)
-      and after.logs.last() is some(log)
-      and identical(after.logs, before.logs.with_item_at(before.logs.size - 1, log))
-      and identical(log, SetLog { ..was, plays: log.plays })
-      and log.plays == was.plays + [play]
-  }
-}
-
+// This is the only way to change a Scorebook. Its claims, and the functions below it, follow the
+// course of a set: the lineups, the first serve, the plays, and what comes after its last rally.
 pub fn Scorebook.record(edit self, entry: Entry) fails Refusal {
-  spec is_awaited = entry is :play(:libero_out(side)) and (old @awaits_libero_out).of(side)
+  spec was_between_sets = (old self).set_in_play() is none and (old self).outcome() is none
 
   claim if fails { identical(self, old self) }
-  claim if (old self).outcome() is not none { succeeds == is_awaited }
 
-  claim if (old self).outcome() is none and (old self).set_in_play() is none {
-    succeeds == (prepares_set(old self, entry) or is_awaited)
+  // Between sets, the book takes a valid lineup, or a first serve once it has both lineups.
+  claim if entry is :lineup(side, lineup) {
+    succeeds == (was_between_sets and is_valid_lineup((old @teams).of(side).roster, lineup))
+      and (fails or has_taken_lineup(old self, self, side, lineup))
   }
+
+  claim if entry is :first_serve(serving) {
+    succeeds == (was_between_sets and every side: Side { (old self).next_lineup(side) is not none })
+      and (fails or has_started_set(old self, self, serving))
+  }
+
+  // During a set, it accepts just the plays that the set does, and gives the set's own reason.
+  claim if entry is :play(play) and (old self).set_in_play() is some(game) {
+    if fails Refusal(reason) {
+      game.refusal(play) == reason
+    } else {
+      game.refusal(play) is none and has_recorded_play(old self, self, play)
+    }
+  }
+
+  claim counts_finished_set(old self, self, entry)
 
   // Once a set has ended, nothing changes its score, or the log that its sheet is made from.
   claim every index, score in old @finished_sets {
     @finished_sets.get(index) == score and identical(@logs.get(index), (old @logs).get(index))
   }
 
-  // If a set's last rally rotates a libero off, the book waits until that's written down or the
-  // next set starts. Writing it down changes nothing else.
-  claim every side: Side {
-    @awaits_libero_out.of(side)
-      == if (old self).set_in_play() is some(before) {
-        rotates = entry == :play(:rally(side)) and side != before.serving
-        @set_in_play() is none and rotates and before.courts.of(side).has_libero_at(5)
-      } else {
-        is_over = entry == :play(:libero_out(side)) or @set_in_play() is not none
-        (old @awaits_libero_out).of(side) and not is_over
-      }
+  // Outside a set, the only play is a `libero out` that the book awaits. It changes nothing else.
+  claim if entry is :play(play) and (old self).set_in_play() is none {
+    succeeds == (play is :libero_out(side) and (old @awaits_libero_out).of(side))
+      and identical(self, Scorebook { ..old self, awaits_libero_out: @awaits_libero_out })
   }
 
-  claim if is_awaited {
-    identical(self, Scorebook { ..old self, awaits_libero_out: @awaits_libero_out })
-  }
+  claim tracks_late_libero_out(old self, self, entry)
 
-  // A lineup replaces any that its team had handed in, and leaves the other team's alone.
-  claim if succeeds and entry is :lineup(side, lineup) {
-    identical(@next_lineup(side), some(lineup))
-      and identical(@next_lineup(side.other()), (old self).next_lineup(side.other()))
-      and identical(@latest_set, old @latest_set)
-  }
-
-  // No play in a set leaves a lineup behind, not even its last rally.
-  claim if succeeds and entry is :play(_) and not is_awaited {
-    every side: Side { @next_lineup(side) is none }
-  }
-
-  claim if succeeds and entry is :first_serve(side) {
-    @set_in_play() is some(game) and game.serving == side and is_new_set(old self, game)
-  }
-
-  // During a set, the book accepts just the plays that the set does, and they have the same effect.
-  claim if (old self).set_in_play() is some(before) {
-    if entry is :play(play) and before.refusal(play) is none {
-      succeeds and @latest_set is some(after) and follows(before, after, play)
-    } else {
-      fails
-    }
-  }
-
-  // It refuses a play for the same reason as the set does.
-  claim if (old self).set_in_play() is some(before) and entry is :play(play) {
-    if fails Refusal(reason) { before.refusal(play) == reason }
-  }
-
-  // A set's score is written down once, when the set ends.
-  claim if (old self).set_in_play() is not none and @set_in_play() is none {
-    @latest_set is some(game) and @finished_sets == old @finished_sets + [game.score]
-  } else {
-    @finished_sets == old @finished_sets
-  }
-
-  // It counts for the team that won its last rally.
-  claim every side: Side {
-    wins_set = @finished_sets.size > old @finished_sets.size and entry == :play(:rally(side))
-    @sets_won(side) == (old self).sets_won(side) + if wins_set { 1 } else { 0 }
-  }
-
-  claim if succeeds and not is_awaited { is_logged(old self, self, entry) }
-
-  // The set is over, so this goes neither to it nor into its log.
-  if entry is :play(:libero_out(side)) and @awaits_libero_out.of(side) {
-    @awaits_libero_out.of(side) = false
-    return
-  }
-
-  if @outcome() is not none { fail :match_is_over }
   match entry {
     :lineup(side, lineup) => @take_lineup(side, lineup)
-    :first_serve(side) => @start_set(side)
-    :play(play) => @record_play(play)
+    :first_serve(serving) => @start_set(serving)
+    :play(play) if @set_in_play() is not none => @record_play(play)
+    :play(play) => @record_play_outside_set(play)
   }
 }
 
+// Why the book can't take a lineup or a first serve now, or none if it's between sets.
+fn Scorebook.next_set_refusal(self) -> Refusal? {
+  if @set_in_play() is not none { return :set_in_play }
+  if @outcome() is not none { :match_is_over } else { none }
+}
+
+// A lineup replaces any that its team had handed in, and leaves the other team's alone.
+spec fn has_taken_lineup(before: Scorebook, after: Scorebook, side: Side, lineup: Lineup) -> Bool {
+  identical(after.next_lineup(side), some(lineup))
+    and identical(after.next_lineup(side.other()), before.next_lineup(side.other()))
+    and identical(after.latest_set, before.latest_set)
+    and identical(after.logs, before.logs)
+}
+
 fn Scorebook.take_lineup(edit self, side: Side, lineup: Lineup) fails Refusal {
-  if @set_in_play() is not none { fail :set_in_play }
+  if @next_set_refusal() is some(reason) { fail reason }
   court = Court.new(@teams.of(side).roster, lineup)
   @next_courts.of(side) = court
 }
 
-fn Scorebook.start_set(edit self, serving: Side) fails Refusal {
-  require @outcome() is none
+// A first serve opens a set and its log. Each team starts from its own roster and lineup, with
+// nothing carried over from an earlier set.
+spec fn has_started_set(before: Scorebook, after: Scorebook, serving: Side) -> Bool {
+  game = after.set_in_play() else return false
+  log = after.logs.last() else return false
 
-  if @set_in_play() is not none { fail :set_in_play }
+  game.serving == serving
+    and identical(after.logs, before.logs + [log])
+    and log.served_first == serving
+    and log.plays.is_empty()
+    and every side: Side {
+      before.next_lineup(side) is some(lineup)
+        and identical(log.lineups.of(side), lineup)
+        and starts_from(game.courts.of(side), before.teams.of(side).roster, lineup)
+        and game.score.of(side) == 0
+        and game.timeouts_taken.of(side) == 0
+    }
+}
+
+fn Scorebook.start_set(edit self, serving: Side) fails Refusal {
+  if @next_set_refusal() is some(reason) { fail reason }
   if not @has_next_lineup(:home) or not @has_next_lineup(:away) { fail :lineup_missing }
 
   // Taking the courts saves copying their rosters.
@@ -283,8 +235,41 @@ fn Scorebook.start_set(edit self, serving: Side) fails Refusal {
   @latest_set = Game.new(@league, @league.sets[@finished_sets.size], Both { home, away }, serving)
 }
 
+// A play takes effect in the set, and goes at the end of its log. It leaves no lineup behind, even
+// if it's the set's last rally.
+spec fn has_recorded_play(before: Scorebook, after: Scorebook, play: Play) -> Bool {
+  has_effect = before.set_in_play() is some(was)
+    and after.latest_set is some(game)
+    and follows(was, game, play)
+  is_logged = before.logs.last() is some(was)
+    and after.logs.last() is some(log)
+    and identical(after.logs, before.logs.with_item_at(before.logs.size - 1, log))
+    and identical(log, SetLog { ..was, plays: log.plays })
+    and log.plays == was.plays + [play]
+
+  has_effect and is_logged and every side: Side { after.next_lineup(side) is none }
+}
+
+// A set's score is written down once, when the set ends, and the set counts for the team that won
+// its last rally.
+spec fn counts_finished_set(before: Scorebook, after: Scorebook, entry: Entry) -> Bool {
+  has_ended = before.set_in_play() is not none and after.set_in_play() is none
+  has_scores = if has_ended {
+    after.latest_set is some(game) and after.finished_sets == before.finished_sets + [game.score]
+  } else {
+    after.finished_sets == before.finished_sets
+  }
+
+  has_scores and every side: Side {
+    wins_set = has_ended and entry == :play(:rally(side))
+    after.sets_won(side) == before.sets_won(side) + if wins_set { 1 } else { 0 }
+  }
+}
+
 fn Scorebook.record_play(edit self, play: Play) fails Refusal {
-  edit game = @latest_set else fail :no_set_in_play
+  require @set_in_play() is not none
+
+  edit game = @latest_set else never
   game.record(play)
   @logs[@logs.size - 1].plays.push(play)
   if game.winner() is none { return }
@@ -293,6 +278,30 @@ fn Scorebook.record_play(edit self, play: Play) fails Refusal {
   @awaits_libero_out = Both {
     home: game.courts.home.libero is :rotated_off(_),
     away: game.courts.away.libero is :rotated_off(_),
+  }
+}
+
+// If a set's last rally rotates a libero off, the book waits until that's written down or the next
+// set starts.
+spec fn tracks_late_libero_out(before: Scorebook, after: Scorebook, entry: Entry) -> Bool {
+  every side: Side {
+    is_unwritten = if before.set_in_play() is some(game) {
+      rotates = entry == :play(:rally(side)) and side != game.serving
+      rotates and game.courts.of(side).has_libero_at(5)
+    } else {
+      before.awaits_libero_out.of(side) and entry != :play(:libero_out(side))
+    }
+
+    after.awaits_libero_out.of(side) == (is_unwritten and after.set_in_play() is none)
+  }
+}
+
+// A late `libero out` goes neither to the finished set nor into its log.
+fn Scorebook.record_play_outside_set(edit self, play: Play) fails Refusal {
+  match play {
+    :libero_out(side) if @awaits_libero_out.of(side) => @awaits_libero_out.of(side) = false
+    _ if @outcome() is not none => fail :match_is_over
+    else => fail :no_set_in_play
   }
 }
 
