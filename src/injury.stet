@@ -25,8 +25,7 @@ fn Court.has_had_injury(self, place: Place) -> Bool {
 pub fn Court.injury_refusal(self, swap: Swap) -> Refusal? {
   claim (result is none) == @may_take_over(swap)
 
-  reason = @takeover_refusal(swap) else return @waiting_refusal(swap.outgoing)
-  if reason is :libero_in_substitution(libero) { :libero_in_injury(libero) } else { reason }
+  @takeover_refusal(:injury, swap)
 }
 
 pub fn Court.replace_hurt_player(edit self, swap: Swap) fails Refusal {
@@ -38,9 +37,5 @@ pub fn Court.replace_hurt_player(edit self, swap: Swap) fails Refusal {
 
   claim if (old self).has_strict_pairs() { @has_strict_pairs() }
 
-  if @injury_refusal(swap) is some(reason) { fail reason }
-  place = @place_held_by(swap.outgoing) else panic("the outgoing player is on court")
-  @holders[place] = swap.incoming
-  @places[swap.incoming] = place
-  @injuries.push(swap)
+  @take_over(:injury, swap)
 }

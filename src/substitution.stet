@@ -61,19 +61,34 @@ pub fn Court.substitution_refusal(self, league: League, swap: Swap) -> Refusal? 
     (result is none) == (is_legal and @fits_strict_pair(swap))
   }
 
-  if @takeover_refusal(swap) is some(reason) { return reason }
-  if league.pairs == :strict and @strict_pair_refusal(swap) is some(reason) { return reason }
-  if @substitutions_left(league) is some(left) and left <= 0 { return :no_substitutions_left }
-  @waiting_refusal(swap.outgoing)
+  @takeover_refusal(:substitution(league), swap)
 }
 
-fn Court.strict_pair_refusal(self, swap: Swap) -> Refusal? {
-  place = @place_held_by(swap.outgoing) else panic("the outgoing player holds a place")
+// Why the league forbids this substitution in the outgoing player's place, or none if it doesn't.
+fn Court.league_refusal(self, league: League, swap: Swap, place: Place) -> Refusal? {
+  if league.pairs == :strict and @strict_pair_refusal(swap, place) is some(reason) { return reason }
+  if @substitutions_left(league) is some(left) and left <= 0 { return :no_substitutions_left }
+  none
+}
+
+fn Court.strict_pair_refusal(self, swap: Swap, place: Place) -> Refusal? {
+  claim if @has_strict_pairs() and @may_take_over(swap) and @holders[place] == swap.outgoing {
+    (result is none) == @fits_strict_pair(swap)
+  }
+
   if @has_had_injury(place) { return :pair_ended_by_injury(swap.outgoing) }
 
   starter = @lineup.starters[place]
   if @substitutions.any(earlier => earlier.incoming == starter) {
     return :pair_is_finished(starter)
+  }
+
+  // With no injury in this place, anyone but its starter came in by a substitution for her.
+  prove if @has_strict_pairs() and @holders[place] != starter {
+    @substitutions.has(Swap { incoming: @holders[place], outgoing: starter })
+  } by {
+    prove @has_come_in(@holders[place])
+    prove not @lineup.starters.has(@holders[place])
   }
 
   if swap.outgoing == starter or swap.incoming == starter { return none }
@@ -89,9 +104,5 @@ pub fn Court.substitute(edit self, league: League, swap: Swap) fails Refusal {
 
   claim if league.pairs == :strict and (old self).has_strict_pairs() { @has_strict_pairs() }
 
-  if @substitution_refusal(league, swap) is some(reason) { fail reason }
-  place = @place_held_by(swap.outgoing) else panic("the outgoing player is on court")
-  @holders[place] = swap.incoming
-  @places[swap.incoming] = place
-  @substitutions.push(swap)
+  @take_over(:substitution(league), swap)
 }
