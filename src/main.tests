@@ -1,10 +1,10 @@
 // The command's arguments, input and exit codes. These tests run the real main on a simulated
 // machine.
 import server/scenarios { CommandResult, run_command, start_command }
-import ./helpers { lineups, printed, run_on, saved_page, started, stopped_at, teams }
+import ./helpers { run_on, saved_page, started, stopped_at, teams }
 
 const example: [u8] = embed "../examples/match.txt"
-const waiting = "Sets: Hawks 0, Owls 0\nSet 1 is waiting for a lineup from Hawks and Owls\n"
+const waiting = saved_page("no_lineups")
 
 // The machine has a file called "match", which lists just the teams.
 fn with_tool(scene: fn()) {
@@ -20,20 +20,9 @@ test "the scorebook comes from a file or from standard input" with scenarios {
   })
 }
 
-test "a file from Notepad is read" with scenarios {
-  expect printed("\u{feff}" + teams().replace("\n", "\r\n").trim_end()) == waiting
-}
-
 test "a bad line stops the replay, and the match is shown as it stood" with scenarios {
   text = teams() + "\nlineup Owls 11 12 13 14 15 15\nlineup Hawks 1 2 3 4 5 6\n"
   expect run_on(text) == stopped_at(4, "15 is listed twice", waiting)
-}
-
-test "a malformed line in a CR LF file is numbered and explained" with scenarios {
-  text = started() + "rally Owls\nlibero Hawks 9\n"
-  reason = `expected a line like "libero Hawks 9 for 5" or "libero Hawks out"`
-  expect run_on(text.replace("\n", "\r\n"))
-    == stopped_at(7, reason, saved_page("before_malformed_line"))
 }
 
 test "input that isn't a scorebook" with scenarios {
@@ -74,11 +63,6 @@ test "a damaged scorebook is shown or refused" (position: u16, new_byte: u8?) wi
   })
 }
 
-test "a comment that ends with a lone CR doesn't swallow the next line" with scenarios {
-  reason = "this is several lines in one: end each with a plain line break"
-  expect run_on(teams() + "# Set 1\rlineup Hawks 1 2 3 4 5 6\n") == stopped_at(3, reason, waiting)
-}
-
 test "--sheet prints the score sheet instead of the report" with scenarios {
   with_tool(() => {
     scenarios.write_file("match.txt", example)
@@ -99,26 +83,8 @@ test "until both teams are listed, --sheet changes nothing" with scenarios {
   expect run_on(text, "--sheet") == run_on(text)
 }
 
-test "a name is known with any i or apostrophe, and printed as in its team line" with scenarios {
-  text = "team VakıfBank 1 2 3 4 5 6, team Mary’s 11 12 13 14 15 16, "
-    + "lineup VAKIFBANK 1 2 3 4 5 6, lineup Mary's 11 12 13 14 15 16, "
-    + "serve vakifbank, rally VAKİFBANK, rally MARY'S"
-  page = printed(text)
-  expect page.contains("Set 1: VakıfBank 1, Mary’s 1")
-  expect page == saved_page("names_with_i_and_apostrophe")
-}
-
 test "a team of five is refused" with scenarios {
   stderr = "scorebook: line 2: a team needs at least six players\n"
   expect run_on("team Owls 11 12 13 14 15 16\nteam Hawks 1 2 3 4 5\n")
     == CommandResult { exit_code: 1, stderr }
-}
-
-test "files that each begin with a byte order mark can be joined" with scenarios {
-  rules = "\u{feff}# rules\nsets 21 21 15\n"
-  rosters = "\u{feff}# rosters\n{teams()}"
-  entries = "\u{feff}{lineups()}serve Hawks, rally Owls"
-  page = printed(rules + rosters + entries)
-  expect page.contains("Set 1: Hawks 0, Owls 1 (playing to 21)\n")
-  expect page == saved_page("joined_files")
 }

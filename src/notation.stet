@@ -1,10 +1,11 @@
 // Reads a scorebook that's written as text, a line at a time. README.md describes the lines.
-import unicode
 import ./court { Lineup, Player, Swap }
 import ./league { Count, League, Pairs, Points, SetLength, SetLengths }
+import ./line { words_of }
 import ./refusal { Refusal }
 import ./scorebook { Entry, Scorebook, Team }
 import ./sides { Both, Side }
+import ./team_name { is_called }
 
 pub table Setting | word: Str       | example: Str {
   sets            | "sets"          | "sets 25 25 15"
@@ -101,12 +102,7 @@ pub fn Reader.read_line(edit self, line: Str) fails Mistake | Refusal {
   claim Scorebook.record.calls.size <= 1
   claim if succeeds { Scorebook.record never failed }
 
-  text = without_byte_order_marks(line)
-
-  // The scorer may see several lines here, and a comment on one would hide all those after it.
-  if unicode.trim(text).chars.any(is_line_break) { fail Mistake.several_lines }
-
-  words = without_comment(text)
+  words = words_of(line) else fail Mistake.several_lines
   first = (words.first() else return).lower_ascii()
   rest = words[1..]
   if first == "team" {
@@ -119,24 +115,6 @@ pub fn Reader.read_line(edit self, line: Str) fails Mistake | Refusal {
     entry = parse_entry(action, rest, book.teams)
     book.record(entry)
   }
-}
-
-fn is_line_break(char: Char) -> Bool {
-  char is '\n' | '\u{b}' | '\u{c}' | '\r' | '\u{85}' | '\u{2028}' | '\u{2029}'
-}
-
-// Any line may begin with some, since files get joined. A line break may come before them.
-fn without_byte_order_marks(line: Str) -> Str {
-  unicode.split_prefix_where(line, char => char == '\u{feff}' or is_line_break(char)).1
-}
-
-// After a line's first word, only a # by itself starts a comment. Otherwise a player who was
-// written as #7 would be dropped in silence.
-fn without_comment(line: Str) -> List<Str> {
-  if unicode.trim(line).starts_with("#") { return [] }
-  var words = unicode.words(line)
-  if words.find("#") is some(at) { words.truncate(at) }
-  words
 }
 
 fn Reader.apply_setting(edit self, setting: Setting, values: [Str]) fails Mistake {
@@ -191,19 +169,6 @@ fn parse_entry(action: Action, words: [Str], teams: Both<Team>) -> Entry fails M
     :libero if rest is [word] and word.equals_no_case_ascii("out") => :play(:libero_out(side))
     :libero => :play(:libero_in(side, parse_swap(rest) else fail malformed))
   }
-}
-
-fn is_called(team: Team, name: Str) -> Bool {
-  team.name == name or team_key(team.name) == team_key(name)
-}
-
-// This ignores case, and counts I, i, İ and ı as one letter, and ', ‘ and ’ as one mark.
-fn team_key(name: Str) -> Text {
-  key = unicode.name_key(name)
-  if key.is_ascii() { return key }
-
-  // Here İ is an i and a combining dot, and an accent is apart from whichever i it was typed on.
-  unicode.nfd(key).replace("ı", "i").replace("i\u{307}", "i").replace("‘", "'").replace("’", "'")
 }
 
 // Reads "1 2 3 4 5 6" or "1 2 3 4 5 6 libero 9". Returns none for words of another shape.

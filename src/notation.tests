@@ -1,4 +1,5 @@
-import ./helpers { book_after, complaint, lineups, reader_after, started, teams }
+// Settings, teams and entries, and the mistakes that can be made in writing them.
+import ./helpers { book_after, complaint, started, teams }
 
 test "settings make the league" {
   settings = """
@@ -81,40 +82,6 @@ test "either team needs six players" {
     == if size < 6 { "a team needs at least six players" } else { "accepted" }
 }
 
-// Each has the ways to type one letter or mark. No two of them are the same in a name.
-const spellings: List<Text> = [
-  "i I ı İ I\u{307} i\u{307}",
-  "' ‘ ’",
-  "í Í i\u{301} ı\u{301}",
-  "z Z",
-  "ż Ż z\u{307}",
-  "ο Ο",
-  "ό Ό",
-  "i\u{200b}",
-  "i\u{feff}",
-  "`",
-  "ʼ",
-]
-
-test "two names are the same team exactly when they spell the same letters" {
-  letters = spellings.map(ways => ways.words().map(way => "{way}k{way}"))
-  for ours, names in letters {
-    for theirs, others in letters {
-      for name in names {
-        for other in others { expect_same_team(name, other, ours == theirs) }
-      }
-    }
-  }
-}
-
-fn expect_same_team(name: Str, other: Str, is_same: Bool) {
-  home = "team {name} 1 2 3 4 5 6\n"
-  expect complaint(home, "team {other} 1 2 3 4 5 6")
-    == if is_same { "there's already a team called {other}" } else { "accepted" }
-  expect complaint(home + "team Owls 1 2 3 4 5 6", "lineup {other} 1 2 3 4 5 6")
-    == if is_same { "accepted" } else { "there's no team called {other}" }
-}
-
 test "mistakes in the entries" {
   expect complaint(started(), "point Hawks") == `a line can't begin with "point"`
   expect complaint(started(), "rally Crows") == "there's no team called Crows"
@@ -140,56 +107,4 @@ test "an entry at the wrong time is explained" {
   expect complaint("sets 1/1, {started()}rally Owls", "rally Owls") == "the match is over"
   expect complaint("timeouts 0, {started()}", "timeout Owls")
     == "the team has no timeouts left in this set"
-}
-
-test "any kind of space separates words, as in text from a phone or a web page" {
-  space = each("\u{a0}", "\u{2009}", "\u{202f}", "\u{3000}")
-  expect reader_after("team Hawks{space}1 2 3 4 5 6 7") == reader_after("team Hawks 1 2 3 4 5 6 7")
-
-  text = "sets 25 15\n{started()} \n #A comment\nsub Hawks 7 for 3 \nrally Hawks # Another one"
-  expect reader_after(text.replace(" ", space)) == reader_after(text)
-}
-
-// Everything that Unicode says must end a line.
-fn line_end() -> Str {
-  each("\n", "\r\n", "\r", "\u{b}", "\u{c}", "\u{85}", "\u{2028}", "\u{2029}")
-}
-
-test "two lines are never read as one, whatever ends the first" {
-  first = each("# A comment", "#", "rally Hawks # A comment", "rally Hawks", "rally")
-  second = each("rally Owls", "  sub Hawks 7 for 3", "Owls")
-  expect complaint(started(), "{first}{line_end()}{second}").starts_with("this is several lines")
-}
-
-test "a line may have a line break before or after it" {
-  line = each("", "# A comment", "rally Hawks", "rally Hawks # A comment")
-  var reader = reader_after(started())
-  reader.read_line("{line_end()}{line}{line_end()}")
-  expect reader == reader_after(started() + line)
-}
-
-test "a caller may pass on a file's first line with its byte order mark" {
-  expect complaint("", "\u{feff}# rules") == "accepted"
-}
-
-test "every kind of line, good or bad, is read the same after byte order marks" {
-  var lines: List<Text> = ["", "#", " # A comment", "\nrally Owls", "#\nrally Owls", "point Owls"]
-  lines.push(team_example)
-  for setting in Setting.all { lines.push(setting.example) }
-  for action in Action.all { lines.push(action.example.cut('"').0) }
-
-  text = each("", teams(), teams() + lineups(), started())
-  marks = each("\u{feff}", "\u{feff}\u{feff}", "\r\n\u{feff}")
-  for line in lines {
-    answer = complaint(text, line)
-    expect complaint(text, marks + line) == answer
-    if answer == "accepted" {
-      expect reader_after(text + marks + line) == reader_after(text + line)
-    }
-  }
-}
-
-test "a byte order mark that doesn't start a line still counts" {
-  expect complaint(started(), " \u{feff}rally Owls") == "a line can't begin with \"\u{feff}rally\""
-  expect complaint(started(), "rally Owls\u{feff}") == "there's no team called Owls\u{feff}"
 }
