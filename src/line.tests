@@ -65,7 +65,9 @@ test "every kind of line, good or bad, is read the same after byte order marks" 
   var lines: List<Text> = ["", "#", " # A comment", "\nrally Owls", "#\nrally Owls", "point Owls"]
   lines.push("team Hawks 1 2 3 4 5 6 7 9")
   for setting in Setting.all { lines.push(setting.example) }
-  for action in Action.all { lines.push(action.example.cut('"').0) }
+  for action in Action.all {
+    for example in action.examples { lines.push(example) }
+  }
 
   text = each("", teams(), teams() + lineups(), started())
   marks = each("\u{feff}", "\u{feff}\u{feff}", "\r\n\u{feff}")

@@ -16,14 +16,14 @@ pub table Setting | word: Str       | example: Str {
   libero_serves   | "libero-serves" | "libero-serves no"
 }
 
-pub table Action | example: Str {
-  lineup         | "lineup Hawks 1 2 3 4 5 6 libero 9"
-  serve          | "serve Hawks"
-  rally          | "rally Hawks"
-  timeout        | "timeout Hawks"
-  sub            | "sub Hawks 7 for 3"
-  injury         | "injury Hawks 8 for 3"
-  libero         | "libero Hawks 9 for 5\" or \"libero Hawks out"
+pub table Action | examples: [Str] {
+  lineup         | ["lineup Hawks 1 2 3 4 5 6 libero 9"]
+  serve          | ["serve Hawks"]
+  rally          | ["rally Hawks"]
+  timeout        | ["timeout Hawks"]
+  sub            | ["sub Hawks 7 for 3"]
+  injury         | ["injury Hawks 8 for 3"]
+  libero         | ["libero Hawks 9 for 5", "libero Hawks out"]
 }
 
 // A line that can't be understood. One that's understood but breaks a rule is a Refusal.
@@ -153,23 +153,26 @@ fn Reader.add_team(edit self, words: [Str]) fails Mistake | Refusal {
 }
 
 fn parse_entry(action: Action, words: [Str], teams: Both<Team>) -> Entry fails Mistake | Refusal {
-  malformed = Mistake.malformed(action.example)
-  name = words.first() else fail malformed
+  name = words.first() else fail action.malformed()
   side = Side.all.first_where(each => is_called(teams.of(each), name))
     else fail Mistake.unknown_team(name)
   rest = words[1..]
-  if action is :serve | :rally | :timeout and not rest.is_empty() { fail malformed }
+  if action is :serve | :rally | :timeout and not rest.is_empty() { fail action.malformed() }
   match action {
-    :lineup => :lineup(side, parse_lineup(rest) else fail malformed)
+    :lineup => :lineup(side, parse_lineup(rest) else fail action.malformed())
     :serve => :first_serve(side)
     :rally => :play(:rally(side))
     :timeout => :play(:timeout(side))
-    :sub => :play(:substitution(side, parse_swap(rest) else fail malformed))
-    :injury => :play(:injury(side, parse_swap(rest) else fail malformed))
+    :sub => :play(:substitution(side, parse_swap(rest) else fail action.malformed()))
+    :injury => :play(:injury(side, parse_swap(rest) else fail action.malformed()))
     :libero if rest is [word] and word.equals_no_case_ascii("out") => :play(:libero_out(side))
-    :libero => :play(:libero_in(side, parse_swap(rest) else fail malformed))
+    :libero => :play(:libero_in(side, parse_swap(rest) else fail action.malformed()))
   }
 }
+
+// The library's users see `Mistake.malformed`, which holds one text. Its message puts quotes around
+// that, so just the quotes between the examples are added here.
+fn Action.malformed(self) -> Mistake { :malformed(@examples.join(`" or "`)) }
 
 // Reads "1 2 3 4 5 6" or "1 2 3 4 5 6 libero 9". Returns none for words of another shape.
 fn parse_lineup(words: [Str]) -> Lineup? fails Mistake | Refusal {
