@@ -16,6 +16,7 @@ import ./src/report
 import ./src/scorebook
 import ./src/set_sheet
 import ./src/sheet
+import ./src/sheet_page
 import ./src/sides
 
 // A match, and what's entered in it.
@@ -69,4 +70,4 @@ pub type Setting = notation.Setting
 pub fn show(book: Scorebook) -> Text { report.show(book) }
 
 // The score sheet as text.
-pub fn show_sheet(book: Scorebook) -> Text { sheet.show(book) }
+pub fn show_sheet(book: Scorebook) -> Text { sheet_page.show(book) }

@@ -7,7 +7,7 @@ import ./main
 import ./notation { Reader }
 import ./report
 import ./scorebook { Scorebook }
-import ./sheet
+import ./sheet_page
 
 // The Hawks wear 1 to `hawks`, and the Owls 11 to 17.
 pub fn teams(hawks: Size = 9) -> Text {
@@ -39,7 +39,7 @@ pub fn book_after(text: Str) -> Scorebook {
 }
 
 pub fn report_after(text: Str) -> Text { report.show(book_after(text)) }
-pub fn sheet_after(text: Str) -> Text { sheet.show(book_after(text)) }
+pub fn sheet_after(text: Str) -> Text { sheet_page.show(book_after(text)) }
 
 // The message for a line that fails after this text, or "accepted". A line that fails must change
 // nothing.

@@ -9,7 +9,7 @@ import system
 import ./notation { Mistake, Reader }
 import ./report
 import ./scorebook { Scorebook }
-import ./sheet
+import ./sheet_page
 
 // Replays a volleyball scorebook from FILE or standard input, and shows the score, the courts, the
 // next server and the changes still allowed.
@@ -51,7 +51,7 @@ fn print(text: Str) -> u8 {
 }
 
 fn page(book: Scorebook, options: Options) -> Text {
-  if options.sheet { sheet.show(book) } else { report.show(book) }
+  if options.sheet { sheet_page.show(book) } else { report.show(book) }
 }
 
 fn main() -> u8 {

@@ -1,7 +1,7 @@
-// Shows the state of a match as text.
-import printf
+// Prints the report: the score, the courts and the changes that are allowed.
 import ./court { Court, Player, Position, Swap }
 import ./game { Game }
+import ./page { opening_lines, section, shown_name, swap_text }
 import ./scorebook { Scorebook }
 import ./sides { Side }
 
@@ -9,61 +9,11 @@ pub fn show(book: Scorebook) -> Text {
   var lines = opening_lines(book)
   if book.set_in_play() is some(game) {
     for side in Side.all {
-      lines.append(section("{name(book, side)}, {role(game, side)}", team_lines(game, side)))
+      lines.append(section("{shown_name(book, side)}, {role(game, side)}", team_lines(game, side)))
     }
   }
 
   lines.join("\n") + "\n"
-}
-
-// The scores, and what comes next.
-pub fn opening_lines(book: Scorebook) -> List<Text> {
-  var lines: List<Text> = ["Sets: {tally(book, book.sets_won(:home), book.sets_won(:away))}"]
-  for index, score in book.finished_sets {
-    lines.push("Set {index + 1}: {tally(book, score.home, score.away)}")
-  }
-
-  if book.set_in_play() is some(game) {
-    lines.append(set_lines(book, game))
-  } else {
-    lines.push(match book.outcome() {
-      some(:won(side)) => "Match won by {name(book, side)}"
-      some(:drawn) => "Match drawn"
-      none => "Set {book.finished_sets.size + 1} is waiting for {what_is_missing(book)}"
-    })
-  }
-
-  lines
-}
-
-// A blank line, the heading, and the body indented below it.
-pub fn section(heading: Str, body: [Text]) -> List<Text> {
-  var lines: List<Text> = ["", heading]
-  for line in body { lines.push("  {line}") }
-  lines
-}
-
-pub fn name(book: Scorebook, side: Side) -> Text {
-  printf.replace_control_chars(book.teams.of(side).name)
-}
-
-fn tally(book: Scorebook, home: Int, away: Int) -> Text {
-  "{name(book, :home)} {home}, {name(book, :away)} {away}"
-}
-
-fn what_is_missing(book: Scorebook) -> Text {
-  late = Side.all.filter(side => not book.has_next_lineup(side))
-  if late.is_empty() { return "the first serve" }
-  "a lineup from {late.map(side => name(book, side)).join(" and ")}"
-}
-
-fn set_lines(book: Scorebook, game: Game) -> List<Text> {
-  cap = if game.length.cap is some(points) { ", capped at {points}" } else { "" }
-  score = tally(book, game.score.home, game.score.away)
-  [
-    "Set {book.finished_sets.size + 1}: {score} (playing to {game.length.points}{cap})",
-    "Next server: {name(book, game.serving)} {game.next_server(game.serving)}",
-  ]
 }
 
 fn role(game: Game, side: Side) -> Text {
@@ -88,9 +38,7 @@ fn team_lines(game: Game, side: Side) -> List<Text> {
   lines
 }
 
-fn swaps_text(swaps: [Swap]) -> Text {
-  swaps.map(swap => "{swap.incoming} for {swap.outgoing}").join(", ")
-}
+fn swaps_text(swaps: [Swap]) -> Text { swaps.map(swap_text).join(", ") }
 
 // The court as it looks from behind the team's own end line.
 fn diagram(court: Court) -> List<Text> {
