@@ -61,6 +61,10 @@ fn Squad.new(roster: [Int], lineup: [Int]) -> Squad {
 
 fn Squad.is_hurt(self, player: Int) -> Bool { @spots.any(spot => spot.hurt_here.has(player)) }
 
+fn Squad.may_line_up(self, players: [Int]) -> Bool {
+  players.all(player => @roster.has(player) and players.count(each => each == player) == 1)
+}
+
 fn Squad.may_sub(self, rules: Rules, incoming: Int, outgoing: Int) -> Bool {
   spot = @spots.first_where(each => each.player() == outgoing) else return false
   if not @roster.has(incoming) or @liberos.has(incoming) { return false }
@@ -98,9 +102,41 @@ fn Squad.end_spell(edit self, score: Str) {
   }
 }
 
-fn Squad.clear_libero(edit self) {
+fn Squad.clear_libero(edit self, score: Str) {
   for edit spot in @spots { spot.libero = none }
   @just_lost_libero = none
+  @end_spell(score)
+}
+
+fn Squad.spot_of(self, player: Int) -> Int {
+  @spots.find_where(spot => spot.player() == player) else panic("she's on court")
+}
+
+fn Squad.send_libero(edit self, incoming: Int, outgoing: Int, score: Str) {
+  at = @spot_of(outgoing)
+  @clear_libero(score)
+  @spots[at].libero = incoming
+  @sheet_changes.push("Libero {incoming} for {@spots[at].holder()} from {score}")
+}
+
+fn Squad.sub(edit self, incoming: Int, outgoing: Int, score: Str) {
+  at = @spot_of(outgoing)
+  @spots[at].history.push(incoming)
+  @subs_made.push("{incoming} for {outgoing}")
+  @sheet_changes.push("Sub {incoming} for {outgoing} at {score}")
+}
+
+fn Squad.replace_hurt(edit self, incoming: Int, hurt: Int, score: Str) {
+  at = @spot_of(hurt)
+  @spots[at].history.push(incoming)
+  @spots[at].hurt_here.push(hurt)
+  @injuries.push("{incoming} for {hurt}")
+  @sheet_changes.push("Injury {incoming} for {hurt} at {score}")
+}
+
+fn Squad.take_timeout(edit self, score: Str) {
+  @timeouts += 1
+  @sheet_changes.push("Timeout at {score}")
 }
 
 data Model {
@@ -161,142 +197,92 @@ fn Model.rally(edit self, winner: Int) {
   }
 }
 
-// Usually one of the likely players, and sometimes any shirt at all.
-fn pick(likely: [Int], edit rng: random.Rng) -> Int {
-  if likely.is_empty() or rng.below(6) == 0 { return rng.below(shirts.size) }
-  likely[rng.below(likely.size)]
-}
+// One entry. The team is 0 for the Hawks, and 1 for the Owls.
+data Line { team: Int, act: Act }
 
-fn Model.try_play(edit self, edit rng: random.Rng) -> (Text, Bool) {
-  team = rng.below(2)
-  kind = rng.below(13)
-  if kind < 4 {
-    @rally(team)
-    return ("rally {names[team]}", true)
-  }
-
-  score = @score_for(team)
-  edit squad = @squads[team]
-  if kind == 4 {
-    is_legal = squad.timeouts < @rules.timeouts
-    if is_legal {
-      squad.timeouts += 1
-      squad.sheet_changes.push("Timeout at {score}")
-    }
-
-    return ("timeout {names[team]}", is_legal)
-  }
-
-  if kind == 5 {
-    is_legal = squad.may_clear_libero()
-    squad.clear_libero()
-    squad.end_spell(score)
-    return ("libero {names[team]} out", is_legal)
-  }
-
-  at = rng.below(6)
-  outgoing = pick([squad.spots[at].player()], edit rng)
-  position = squad.spots.find_where(spot => spot.player() == outgoing)
-  if kind < 9 {
-    incoming = pick(squad.liberos, edit rng)
-    is_legal = squad.may_libero(@rules, incoming, outgoing, team == @serving)
-    if is_legal and position is some(index) {
-      squad.clear_libero()
-      squad.end_spell(score)
-      squad.spots[index].libero = incoming
-      squad.sheet_changes.push("Libero {incoming} for {squad.spots[index].holder()} from {score}")
-    }
-
-    return ("libero {names[team]} {incoming} for {outgoing}", is_legal)
-  }
-
-  incoming = if rng.below(3) == 0 {
-    squad.spots[at].history[0]
-  } else {
-    pick(squad.roster, edit rng)
-  }
-
-  if kind == 12 {
-    is_legal = squad.may_replace_hurt(incoming, outgoing)
-    if is_legal and position is some(index) {
-      squad.spots[index].history.push(incoming)
-      squad.spots[index].hurt_here.push(outgoing)
-      squad.injuries.push("{incoming} for {outgoing}")
-      squad.sheet_changes.push("Injury {incoming} for {outgoing} at {score}")
-    }
-
-    return ("injury {names[team]} {incoming} for {outgoing}", is_legal)
-  }
-
-  is_legal = squad.may_sub(@rules, incoming, outgoing)
-  if is_legal and position is some(index) {
-    squad.spots[index].history.push(incoming)
-    squad.subs_made.push("{incoming} for {outgoing}")
-    squad.sheet_changes.push("Sub {incoming} for {outgoing} at {score}")
-  }
-
-  ("sub {names[team]} {incoming} for {outgoing}", is_legal)
-}
+type Act =
+  | lineup(List<Int>)  // six starters, and then the liberos
+  | serve
+  | rally
+  | timeout
+  | libero_out
+  | libero_in(incoming: Int, outgoing: Int)
+  | sub(incoming: Int, outgoing: Int)
+  | injury(incoming: Int, outgoing: Int)
 
 fn spaced(players: [Int]) -> Text { players.map(player => "{player}").join(" ") }
 
-fn Model.try_lineup(edit self, edit rng: random.Rng) -> (Text, Bool) {
-  team = rng.below(2)
-  roster = @squads[team].roster
-  var lineup = copy roster
-  rng.shuffle(edit lineup)
-  lineup.truncate(6 + rng.below(4))
-  if rng.below(3) == 0 { lineup[rng.below(lineup.size)] = rng.below(shirts.size) }
-
-  is_legal = @is_between_sets()
-    and lineup.all(player => roster.has(player) and lineup.count(each => each == player) == 1)
-  if is_legal { @lineups[team] = lineup }
-  liberos = if lineup.size > 6 { " libero {spaced(lineup[6..])}" } else { "" }
-  ("lineup {names[team]} {spaced(lineup[..6])}{liberos}", is_legal)
-}
-
-fn Model.try_serve(edit self, team: Int) -> (Text, Bool) {
-  is_legal = @is_between_sets() and @lineups.all(lineup => not lineup.is_empty())
-  if is_legal {
-    @squads = [0, 1].map(each => Squad.new(@squads[each].roster, @lineups[each]))
-    @lineups = [[], []]
-    @serving = team
-    @served_first = team
-    @is_playing = true
+fn Line.text(self) -> Text {
+  team = names[@team]
+  match @act {
+    :lineup(players) if players.size == 6 => "lineup {team} {spaced(players)}"
+    :lineup(players) => "lineup {team} {spaced(players[..6])} libero {spaced(players[6..])}"
+    :serve => "serve {team}"
+    :rally => "rally {team}"
+    :timeout => "timeout {team}"
+    :libero_out => "libero {team} out"
+    :libero_in(incoming, outgoing) => "libero {team} {incoming} for {outgoing}"
+    :sub(incoming, outgoing) => "sub {team} {incoming} for {outgoing}"
+    :injury(incoming, outgoing) => "injury {team} {incoming} for {outgoing}"
   }
-
-  ("serve {names[team]}", is_legal)
 }
 
-// The only play that's legal is to write down, once, that the last rally took a libero off.
-fn Model.try_play_outside_set(edit self, edit rng: random.Rng) -> (Text, Bool) {
-  var scratch = copy self
-  outs = names.map(name => "libero {name} out")
-  line = if rng.below(2) == 0 { outs[rng.below(2)] } else { scratch.try_play(edit rng).0 }
-  team = outs.find(line) else return (line, false)
-  (line, @squads[team].just_lost_libero.take() is not none)
+fn Model.allows(self, line: Line) -> Bool {
+  squad = @squads[line.team]
+  match line.act {
+    :lineup(players) => @is_between_sets() and squad.may_line_up(players)
+    :serve => @is_between_sets() and @lineups.all(lineup => not lineup.is_empty())
+
+    // Outside a set, the only play is to write down, once, that the last rally took a libero off.
+    _ if not @is_playing => line.act is :libero_out and squad.just_lost_libero is not none
+
+    :rally => true
+    :timeout => squad.timeouts < @rules.timeouts
+    :libero_out => squad.may_clear_libero()
+    :libero_in(incoming, outgoing) =>
+      squad.may_libero(@rules, incoming, outgoing, line.team == @serving)
+    :sub(incoming, outgoing) => squad.may_sub(@rules, incoming, outgoing)
+    :injury(incoming, outgoing) => squad.may_replace_hurt(incoming, outgoing)
+  }
 }
 
-// Tries a random entry, of any kind at any time. Returns its line, and whether it was legal.
-fn Model.step(edit self, edit rng: random.Rng) -> (Text, Bool) {
-  kind = rng.below(if @is_playing { 40 } else { 5 })
-  if kind < 2 { return @try_lineup(edit rng) }
-  if kind == 2 { return @try_serve(rng.below(2)) }
-  if not @is_playing { return @try_play_outside_set(edit rng) }
+fn Model.apply(edit self, line: Line) {
+  require @allows(line)
 
-  tried = @try_play(edit rng)
-  if @is_set_over() {
-    for team in 0..2 {
-      score = @score_for(team)
-      @squads[team].end_spell(score)
+  Line { team, act } = line
+  score = @score_for(team)
+  match act {
+    :lineup(players) => @lineups[team] = players
+    :serve => @start_set(team)
+    :rally => {
+      @rally(team)
+      if @is_set_over() { @end_set() }
     }
+    :timeout => @squads[team].take_timeout(score)
+    :libero_out => @squads[team].clear_libero(score)
+    :libero_in(incoming, outgoing) => @squads[team].send_libero(incoming, outgoing, score)
+    :sub(incoming, outgoing) => @squads[team].sub(incoming, outgoing, score)
+    :injury(incoming, outgoing) => @squads[team].replace_hurt(incoming, outgoing, score)
+  }
+}
 
-    @finished_blocks += @blocks()
-    @scores.push((@squads[0].score, @squads[1].score))
-    @is_playing = false
+fn Model.start_set(edit self, serving: Int) {
+  @squads = [0, 1].map(team => Squad.new(@squads[team].roster, @lineups[team]))
+  @lineups = [[], []]
+  @serving = serving
+  @served_first = serving
+  @is_playing = true
+}
+
+fn Model.end_set(edit self) {
+  for team in 0..2 {
+    score = @score_for(team)
+    @squads[team].end_spell(score)
   }
 
-  tried
+  @finished_blocks += @blocks()
+  @scores.push((@squads[0].score, @squads[1].score))
+  @is_playing = false
 }
 
 fn Model.points(self) -> Int { @rules.points + @scores.size }
@@ -316,6 +302,82 @@ fn Model.is_match_over(self) -> Bool {
 }
 
 fn Model.is_between_sets(self) -> Bool { not @is_playing and not @is_match_over() }
+
+// How often each kind of line is tried. Every kind is tried at every stage of a match.
+table LineKind | weight_in_set: Int | weight_outside_set: Int {
+  lineup       | 2                  | 2
+  serve        | 1                  | 1
+  play         | 37                 | 2
+}
+
+table PlayKind | weight: Int {
+  rally        | 4
+  timeout      | 1
+  libero_out   | 1
+  libero_in    | 3
+  sub          | 3
+  injury       | 1
+}
+
+fn draw_by_weight<T: Copy>(kinds: [T], edit rng: random.Rng, weight: fn(T) -> Int) -> T {
+  tickets = kinds.flat_map(kind => List.filled(weight(kind), kind))
+  tickets[rng.below(tickets.size)]
+}
+
+// A random line, which may or may not be legal.
+fn draw_line(model: Model, edit rng: random.Rng) -> Line {
+  kind = draw_by_weight(LineKind.all, edit rng, each => {
+    if model.is_playing { each.weight_in_set } else { each.weight_outside_set }
+  })
+
+  // Half of the plays outside a set are the only one that can be legal there.
+  is_late_libero_out = kind == :play and not model.is_playing and rng.below(2) == 0
+  team = rng.below(2)
+  act: Act = match kind {
+    :lineup => :lineup(draw_lineup(model.squads[team].roster, edit rng))
+    :serve => :serve
+    :play if is_late_libero_out => :libero_out
+    :play => draw_play(model.squads[team], edit rng)
+  }
+
+  Line { team, act }
+}
+
+// It has up to three liberos, and sometimes a shirt that doesn't belong.
+fn draw_lineup(roster: [Int], edit rng: random.Rng) -> List<Int> {
+  var lineup = copy roster
+  rng.shuffle(edit lineup)
+  lineup.truncate(6 + rng.below(4))
+  if rng.below(3) == 0 { lineup[rng.below(lineup.size)] = rng.below(shirts.size) }
+  lineup
+}
+
+fn draw_play(squad: Squad, edit rng: random.Rng) -> Act {
+  kind = draw_by_weight(PlayKind.all, edit rng, each => each.weight)
+  match kind {
+    :rally => :rally
+    :timeout => :timeout
+    :libero_out => :libero_out
+    :libero_in => {
+      spot = squad.spots[rng.below(6)]
+      outgoing = pick([spot.player()], edit rng)
+      :libero_in(pick(squad.liberos, edit rng), outgoing)
+    }
+    :sub | :injury => {
+      spot = squad.spots[rng.below(6)]
+      outgoing = pick([spot.player()], edit rng)
+      starter = spot.history[0]
+      incoming = if rng.below(3) == 0 { starter } else { pick(squad.roster, edit rng) }
+      if kind == :sub { :sub(incoming, outgoing) } else { :injury(incoming, outgoing) }
+    }
+  }
+}
+
+// Usually one of the likely players, and sometimes any shirt at all.
+fn pick(likely: [Int], edit rng: random.Rng) -> Int {
+  if likely.is_empty() or rng.below(6) == 0 { return rng.below(shirts.size) }
+  likely[rng.below(likely.size)]
+}
 
 fn as_pairs(swaps: [Swap]) -> List<(Int, Int)> {
   swaps.map(swap => (Int(swap.incoming), Int(swap.outgoing))).sorted()
@@ -357,8 +419,15 @@ fn Model.expect_same(self, book: Scorebook) {
 
     expect as_pairs(game.allowed_substitutions(side)) == subs
     expect as_pairs(game.allowed_libero_swaps(side)) == libero_swaps
+  }
+}
+
+// Checks the words of the refusals about each player who waits behind a libero.
+fn expect_good_advice(model: Model, book: Scorebook) {
+  game = book.set_in_play() else return
+  for team, squad in model.squads {
     if squad.spots.first_where(spot => spot.libero is not none) is some(spot) {
-      expect_good_advice(game, side, spot.holder())
+      expect_advice_about(game, Side.all[team], spot.holder())
     }
   }
 }
@@ -366,7 +435,7 @@ fn Model.expect_same(self, book: Scorebook) {
 fn message(game: Game, play: Play) -> Text? { game.refusal(play).map(reason => "{reason}") }
 
 // Tries every change that names the player who waits behind the libero.
-fn expect_good_advice(game: Game, side: Side, waiting: Int) {
+fn expect_advice_about(game: Game, side: Side, waiting: Int) {
   opening = "the libero is in for {waiting}"
   var without_libero = copy game
   without_libero.record(:libero_out(side))
@@ -556,10 +625,14 @@ test "a match agrees with a plain model after every line" (rules: Rules, seed: u
 
   var lines_after_match = 0
   while lines_after_match < 10 {
-    (line, is_legal) = model.step(edit rng)
-    expect (line, accepts(edit reader, line)) == (line, is_legal)
+    line = draw_line(model, edit rng)
+    text = line.text()
+    expect (text, accepts(edit reader, text)) == (text, model.allows(line))
+    if model.allows(line) { model.apply(line) }
+
     book = reader.book else panic("both teams are listed")
     model.expect_same(book)
+    expect_good_advice(model, book)
     expect volleyball.show(book) == model.page()
     expect volleyball.show_sheet(book) == model.sheet()
     if model.is_match_over() { lines_after_match += 1 }
@@ -575,8 +648,14 @@ test "the command prints the model's page, and stops at a bad line" (
   var model = Model.new(rules, edit rng)
   var input = model.heading(), bad_line = "", taken = 0
   while bad_line.is_empty() {
-    (line, is_legal) = model.step(edit rng)
-    if is_legal { input.add("{line}\n") } else if taken >= steps { bad_line = line }
+    line = draw_line(model, edit rng)
+    if model.allows(line) {
+      model.apply(line)
+      input.add("{line.text()}\n")
+    } else if taken >= steps {
+      bad_line = line.text()
+    }
+
     taken += 1
   }
 
