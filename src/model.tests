@@ -1,16 +1,12 @@
-// Plays random matches through the notation, the report, the sheet and the command, beside a plain
-// model that shares none of their code.
+// A plain model of a match and its two pages, which shares no code with the library.
+// random_match.tests compares the two.
 import random
-import volleyball { Game, Play, Reader, Scorebook, Side, Swap }
-import server/scenarios { CommandResult, run_command }
-import ./helpers { reader_after }
-import ./main
 
 type SetPoints = Int where 1 <= it <= 15
 type Limit = Int where 0 <= it <= 8
 type SetCount = Int where 1 <= it <= 5
 
-data Rules {
+pub data Rules {
   set_count: SetCount,
   points: SetPoints,  // Each later set is one point longer.
   cap_above: Limit?,
@@ -22,7 +18,7 @@ data Rules {
 }
 
 // The model moves these around the floor. `history` has everyone who has stood there, latest last.
-data Spot {
+pub data Spot {
   history: List<Int>,
   libero: Int? = none,
   libero_has_served: Bool = false,
@@ -30,7 +26,7 @@ data Spot {
   marks: List<Text> = [],
 }
 
-data Squad {
+pub data Squad {
   roster: List<Int>,
   starters: List<Int>,
   liberos: List<Int>,
@@ -47,11 +43,11 @@ data Squad {
 data Appearance { team: Int, player: Int, set: Int, has_served: Bool }
 
 // Each team has its own few of these, so some are on both rosters, and some on neither.
-const shirts: List<Int> = List.filled_by(14, shirt => Int(shirt))
+pub const shirts: List<Int> = List.filled_by(14, shirt => Int(shirt))
 const names = ["Hawks", "Owls"]
 
-fn Spot.holder(self) -> Int { @history[@history.size - 1] }
-fn Spot.player(self) -> Int { @libero else @holder() }
+pub fn Spot.holder(self) -> Int { @history[@history.size - 1] }
+pub fn Spot.player(self) -> Int { @libero else @holder() }
 
 // The lineup is six starters, and then the liberos.
 fn Squad.new(roster: [Int], lineup: [Int]) -> Squad {
@@ -65,7 +61,7 @@ fn Squad.may_line_up(self, players: [Int]) -> Bool {
   players.all(player => @roster.has(player) and players.count(each => each == player) == 1)
 }
 
-fn Squad.may_sub(self, rules: Rules, incoming: Int, outgoing: Int) -> Bool {
+pub fn Squad.may_sub(self, rules: Rules, incoming: Int, outgoing: Int) -> Bool {
   spot = @spots.first_where(each => each.player() == outgoing) else return false
   if not @roster.has(incoming) or @liberos.has(incoming) { return false }
   if spot.libero is not none or incoming == outgoing { return false }
@@ -76,7 +72,7 @@ fn Squad.may_sub(self, rules: Rules, incoming: Int, outgoing: Int) -> Bool {
   spot.history.size == 2 and incoming == spot.history[0]
 }
 
-fn Squad.may_replace_hurt(self, incoming: Int, hurt: Int) -> Bool {
+pub fn Squad.may_replace_hurt(self, incoming: Int, hurt: Int) -> Bool {
   is_on_bench = @roster.has(incoming) and @spots.all(spot => spot.player() != incoming)
   is_on_bench
     and @spots.any(spot => spot.player() == hurt)
@@ -85,7 +81,13 @@ fn Squad.may_replace_hurt(self, incoming: Int, hurt: Int) -> Bool {
     and @spots.all(spot => spot.player() == hurt or not spot.history.has(incoming))
 }
 
-fn Squad.may_libero(self, rules: Rules, incoming: Int, outgoing: Int, is_serving: Bool) -> Bool {
+pub fn Squad.may_libero(
+  self,
+  rules: Rules,
+  incoming: Int,
+  outgoing: Int,
+  is_serving: Bool,
+) -> Bool {
   if not @liberos.has(incoming) or incoming == outgoing { return false }
   if @spots[4].player() == outgoing or @spots[5].player() == outgoing { return true }
   may_serve = rules.libero_serves and not @spots[1..].any(spot => spot.libero_has_served)
@@ -139,7 +141,7 @@ fn Squad.take_timeout(edit self, score: Str) {
   @sheet_changes.push("Timeout at {score}")
 }
 
-data Model {
+pub data Model {
   rules: Rules,
   squads: List<Squad>,  // Between sets, these are as the last set left them.
   serving: Int = 0,
@@ -151,7 +153,7 @@ data Model {
   appearances: List<Appearance> = [],
 }
 
-fn Model.new(rules: Rules, edit rng: random.Rng) -> Model {
+pub fn Model.new(rules: Rules, edit rng: random.Rng) -> Model {
   var squads = List<Squad>(), pile = copy shirts
   for _ in names {
     rng.shuffle(edit pile)
@@ -198,9 +200,9 @@ fn Model.rally(edit self, winner: Int) {
 }
 
 // One entry. The team is 0 for the Hawks, and 1 for the Owls.
-data Line { team: Int, act: Act }
+pub data Line { team: Int, act: Act }
 
-type Act =
+pub type Act =
   | lineup(List<Int>)  // six starters, and then the liberos
   | serve
   | rally
@@ -212,7 +214,7 @@ type Act =
 
 fn spaced(players: [Int]) -> Text { players.map(player => "{player}").join(" ") }
 
-fn Line.text(self) -> Text {
+pub fn Line.text(self) -> Text {
   team = names[@team]
   match @act {
     :lineup(players) if players.size == 6 => "lineup {team} {spaced(players)}"
@@ -227,7 +229,7 @@ fn Line.text(self) -> Text {
   }
 }
 
-fn Model.allows(self, line: Line) -> Bool {
+pub fn Model.allows(self, line: Line) -> Bool {
   squad = @squads[line.team]
   match line.act {
     :lineup(players) => @is_between_sets() and squad.may_line_up(players)
@@ -246,7 +248,7 @@ fn Model.allows(self, line: Line) -> Bool {
   }
 }
 
-fn Model.apply(edit self, line: Line) {
+pub fn Model.apply(edit self, line: Line) {
   require @allows(line)
 
   Line { team, act } = line
@@ -294,168 +296,17 @@ fn Model.is_set_over(self) -> Bool {
 }
 
 // How many sets the home team is ahead by.
-fn Model.lead(self) -> Int { @scores.sum(score => (score.0 - score.1).sign()) }
+pub fn Model.lead(self) -> Int { @scores.sum(score => (score.0 - score.1).sign()) }
 
-fn Model.is_match_over(self) -> Bool {
+pub fn Model.is_match_over(self) -> Bool {
   sets_left = @rules.set_count - @scores.size
   sets_left == 0 or (not @rules.plays_all and @lead().abs() > sets_left)
 }
 
 fn Model.is_between_sets(self) -> Bool { not @is_playing and not @is_match_over() }
 
-// How often each kind of line is tried. Every kind is tried at every stage of a match.
-table LineKind | weight_in_set: Int | weight_outside_set: Int {
-  lineup       | 2                  | 2
-  serve        | 1                  | 1
-  play         | 37                 | 2
-}
-
-table PlayKind | weight: Int {
-  rally        | 4
-  timeout      | 1
-  libero_out   | 1
-  libero_in    | 3
-  sub          | 3
-  injury       | 1
-}
-
-fn draw_by_weight<T: Copy>(kinds: [T], edit rng: random.Rng, weight: fn(T) -> Int) -> T {
-  tickets = kinds.flat_map(kind => List.filled(weight(kind), kind))
-  tickets[rng.below(tickets.size)]
-}
-
-// A random line, which may or may not be legal.
-fn draw_line(model: Model, edit rng: random.Rng) -> Line {
-  kind = draw_by_weight(LineKind.all, edit rng, each => {
-    if model.is_playing { each.weight_in_set } else { each.weight_outside_set }
-  })
-
-  // Half of the plays outside a set are the only one that can be legal there.
-  is_late_libero_out = kind == :play and not model.is_playing and rng.below(2) == 0
-  team = rng.below(2)
-  act: Act = match kind {
-    :lineup => :lineup(draw_lineup(model.squads[team].roster, edit rng))
-    :serve => :serve
-    :play if is_late_libero_out => :libero_out
-    :play => draw_play(model.squads[team], edit rng)
-  }
-
-  Line { team, act }
-}
-
-// It has up to three liberos, and sometimes a shirt that doesn't belong.
-fn draw_lineup(roster: [Int], edit rng: random.Rng) -> List<Int> {
-  var lineup = copy roster
-  rng.shuffle(edit lineup)
-  lineup.truncate(6 + rng.below(4))
-  if rng.below(3) == 0 { lineup[rng.below(lineup.size)] = rng.below(shirts.size) }
-  lineup
-}
-
-fn draw_play(squad: Squad, edit rng: random.Rng) -> Act {
-  kind = draw_by_weight(PlayKind.all, edit rng, each => each.weight)
-  match kind {
-    :rally => :rally
-    :timeout => :timeout
-    :libero_out => :libero_out
-    :libero_in => {
-      spot = squad.spots[rng.below(6)]
-      outgoing = pick([spot.player()], edit rng)
-      :libero_in(pick(squad.liberos, edit rng), outgoing)
-    }
-    :sub | :injury => {
-      spot = squad.spots[rng.below(6)]
-      outgoing = pick([spot.player()], edit rng)
-      starter = spot.history[0]
-      incoming = if rng.below(3) == 0 { starter } else { pick(squad.roster, edit rng) }
-      if kind == :sub { :sub(incoming, outgoing) } else { :injury(incoming, outgoing) }
-    }
-  }
-}
-
-// Usually one of the likely players, and sometimes any shirt at all.
-fn pick(likely: [Int], edit rng: random.Rng) -> Int {
-  if likely.is_empty() or rng.below(6) == 0 { return rng.below(shirts.size) }
-  likely[rng.below(likely.size)]
-}
-
-fn as_pairs(swaps: [Swap]) -> List<(Int, Int)> {
-  swaps.map(swap => (Int(swap.incoming), Int(swap.outgoing))).sorted()
-}
-
-fn Model.expect_same(self, book: Scorebook) {
-  expect book.finished_sets.map(score => (Int(score.home), Int(score.away))) == @scores
-  expect book.outcome() == match @lead().sign() {
-    _ if not @is_match_over() => none
-    1 => :won(:home)
-    -1 => :won(:away)
-    else => :drawn
-  }
-
-  expect (book.set_in_play() is not none) == @is_playing
-  game = book.set_in_play() else return
-  expect game.serving == Side.all[@serving]
-  for team, squad in @squads {
-    side = Side.all[team]
-    expect game.score.of(side) == squad.score
-    expect game.timeouts_left(side) == @rules.timeouts - squad.timeouts
-    expect game.courts.of(side).players().map(player => Int(player))
-      == squad.spots.map(spot => spot.player())
-    expect game.next_server(side) == squad.spots[if team == @serving { 0 } else { 1 }].player()
-
-    var subs = List<(Int, Int)>(), libero_swaps = List<(Int, Int)>()
-    for incoming in shirts {
-      for outgoing in shirts {
-        if squad.may_sub(@rules, incoming, outgoing) { subs.push((incoming, outgoing)) }
-        if squad.may_libero(@rules, incoming, outgoing, team == @serving) {
-          libero_swaps.push((incoming, outgoing))
-        }
-
-        // No list shows which injuries would be accepted, so each is asked about.
-        expect (game.refusal(:injury(side, Swap { incoming, outgoing })) is none)
-          == squad.may_replace_hurt(incoming, outgoing)
-      }
-    }
-
-    expect as_pairs(game.allowed_substitutions(side)) == subs
-    expect as_pairs(game.allowed_libero_swaps(side)) == libero_swaps
-  }
-}
-
-// Checks the words of the refusals about each player who waits behind a libero.
-fn expect_good_advice(model: Model, book: Scorebook) {
-  game = book.set_in_play() else return
-  for team, squad in model.squads {
-    if squad.spots.first_where(spot => spot.libero is not none) is some(spot) {
-      expect_advice_about(game, Side.all[team], spot.holder())
-    }
-  }
-}
-
-fn message(game: Game, play: Play) -> Text? { game.refusal(play).map(reason => "{reason}") }
-
-// Tries every change that names the player who waits behind the libero.
-fn expect_advice_about(game: Game, side: Side, waiting: Int) {
-  opening = "the libero is in for {waiting}"
-  var without_libero = copy game
-  without_libero.record(:libero_out(side))
-  for other in shirts {
-    back = Swap { incoming: waiting, outgoing: other }
-    for play in [Play.substitution(side, back), :injury(side, back), :libero_in(side, back)] {
-      expect message(game, play) == "{opening}: to bring {waiting} back, enter \"libero TEAM out\""
-    }
-
-    away = Swap { incoming: other, outgoing: waiting }
-    if other == waiting { continue }
-    for play in [Play.substitution(side, away), :injury(side, away)] {
-      expect message(game, play)
-        == (message(without_libero, play) else "{opening}, and has to go out first")
-    }
-  }
-}
-
 // What the scorer should see.
-fn Model.page(self) -> Text {
+pub fn Model.page(self) -> Text {
   home_sets = @scores.count(score => score.0 > score.1)
   var page = "Sets: Hawks {home_sets}, Owls {@scores.size - home_sets}\n"
   for at, score in @scores { page.add("Set {at + 1}: Hawks {score.0}, Owls {score.1}\n") }
@@ -485,7 +336,7 @@ fn Model.page(self) -> Text {
 }
 
 // What the scorer should see with --sheet.
-fn Model.sheet(self) -> Text {
+pub fn Model.sheet(self) -> Text {
   var page = @page().cut_text("\n\n").0.trim_end() + "\n" + @finished_blocks
   if @is_playing { page.add(@blocks()) }
   for team, squad in @squads {
@@ -608,67 +459,7 @@ fn Rules.heading(self) -> Text {
     """
 }
 
-fn Model.heading(self) -> Text {
+pub fn Model.heading(self) -> Text {
   teams = "team Hawks {spaced(@squads[0].roster)}\nteam Owls {spaced(@squads[1].roster)}\n"
   "{@rules.heading()}\n{teams}"
-}
-
-fn accepts(edit reader: Reader, line: Str) -> Bool {
-  reader.read_line(line) catch _ { return false }
-  true
-}
-
-test "a match agrees with a plain model after every line" (rules: Rules, seed: u64) {
-  var rng = random.new(seed)
-  var model = Model.new(rules, edit rng)
-  var reader = reader_after(model.heading())
-
-  var lines_after_match = 0
-  while lines_after_match < 10 {
-    line = draw_line(model, edit rng)
-    text = line.text()
-    expect (text, accepts(edit reader, text)) == (text, model.allows(line))
-    if model.allows(line) { model.apply(line) }
-
-    book = reader.book else panic("both teams are listed")
-    model.expect_same(book)
-    expect_good_advice(model, book)
-    expect volleyball.show(book) == model.page()
-    expect volleyball.show_sheet(book) == model.sheet()
-    if model.is_match_over() { lines_after_match += 1 }
-  }
-}
-
-test "the command prints the model's page, and stops at a bad line" (
-  rules: Rules,
-  seed: u64,
-  steps: u8,
-) with scenarios {
-  var rng = random.new(seed)
-  var model = Model.new(rules, edit rng)
-  var input = model.heading(), bad_line = "", taken = 0
-  while bad_line.is_empty() {
-    line = draw_line(model, edit rng)
-    if model.allows(line) {
-      model.apply(line)
-      input.add("{line.text()}\n")
-    } else if taken >= steps {
-      bad_line = line.text()
-    }
-
-    taken += 1
-  }
-
-  scenarios.run(main.main, autostart: false, () => {
-    expect run_command("", input: input) == CommandResult { stdout: model.page() }
-
-    number = input.lines().size + 1
-    run = run_command("", input: "{input}{bad_line}\nrally Hawks\n")
-    expect run.exit_code == 1 and run.stdout == "Before line {number}:\n{model.page()}"
-    expect run.stderr.starts_with("scorebook: line {number}: ")
-
-    expect run_command("--sheet", input: input) == CommandResult { stdout: model.sheet() }
-    expect run_command("--sheet", input: "{input}{bad_line}\nrally Hawks\n")
-      == CommandResult { ..run, stdout: "Before line {number}:\n{model.sheet()}" }
-  })
 }
