@@ -55,4 +55,5 @@ pub fn shown_name(book: Scorebook, side: Side) -> Text {
   printf.replace_control_chars(book.teams.of(side).name)
 }
 
-pub fn swap_text(swap: Swap) -> Text { "{swap.incoming} for {swap.outgoing}" }
+// Adds "7 for 3" to a line. Returning a Text for each swap would slow a long sheet down.
+pub fn add_swap(edit line: Text, swap: Swap) { line.add("{swap.incoming} for {swap.outgoing}") }

@@ -1,7 +1,7 @@
 // Prints the report: the score, the courts and the changes that are allowed.
 import ./court { Court, Player, Position, Swap }
 import ./game { Game }
-import ./page { opening_lines, section, shown_name, swap_text }
+import ./page { add_swap, opening_lines, section, shown_name }
 import ./scorebook { Scorebook }
 import ./sides { Side }
 
@@ -38,7 +38,15 @@ fn team_lines(game: Game, side: Side) -> List<Text> {
   lines
 }
 
-fn swaps_text(swaps: [Swap]) -> Text { swaps.map(swap_text).join(", ") }
+fn swaps_text(swaps: [Swap]) -> Text {
+  var text = ""
+  for at, swap in swaps {
+    if at > 0 { text.add(", ") }
+    add_swap(edit text, swap)
+  }
+
+  text
+}
 
 // The court as it looks from behind the team's own end line.
 fn diagram(court: Court) -> List<Text> {

@@ -1,5 +1,6 @@
 // Prints the score sheet.
-import ./page { opening_lines, section, shown_name, swap_text }
+import ./court { Swap }
+import ./page { add_swap, opening_lines, section, shown_name }
 import ./playing_time { PlayingTimes }
 import ./scorebook { Scorebook }
 import ./set_sheet { Block, Mark, Score }
@@ -36,14 +37,8 @@ fn block_lines(block: Block) -> List<Text> {
     lines.push(line)
   }
 
-  for sub in block.substitutions {
-    lines.push("Sub {swap_text(sub.swap)} at {score_text(sub.at)}")
-  }
-
-  for injury in block.injuries {
-    lines.push("Injury {swap_text(injury.swap)} at {score_text(injury.at)}")
-  }
-
+  for sub in block.substitutions { lines.push(swap_line("Sub", sub.swap, sub.at)) }
+  for injury in block.injuries { lines.push(swap_line("Injury", injury.swap, injury.at)) }
   for score in block.timeouts { lines.push("Timeout at {score_text(score)}") }
   for spell in block.spells {
     end = spell.to.map(score => " to {score_text(score)}") else ""
@@ -51,6 +46,13 @@ fn block_lines(block: Block) -> List<Text> {
   }
 
   lines
+}
+
+fn swap_line(label: Str, swap: Swap, score: Score) -> Text {
+  var line = "{label} "
+  add_swap(edit line, swap)
+  line.add(" at {score_text(score)}")
+  line
 }
 
 fn mark_text(mark: Mark) -> Text {
