@@ -1,6 +1,6 @@
 // Lineups and rotation. The tests of this module's parts use these helpers too.
 
-pub fn court_with(starters: [Player; 6]) -> Court {
+fn court_with(starters: [Player; 6]) -> Court {
   Court.new(Set.of([1, 2, 3, 4, 5, 6, 7, 8, 9, 10]), Lineup { starters })
 }
 

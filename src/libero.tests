@@ -188,17 +188,17 @@ test "after a set, libero out may follow a lineup, but is accepted only once" wi
 }
 
 test "outside a set, libero out is refused unless the last rally took that team's libero off" {
-  (sets, refused) = each(
-    ("sets 2", "the match is over"),
-    ("sets 2 2", "no set is being played: each starts with both lineups and the first serve"),
+  (later_sets, refused) = each(
+    ("", "the match is over"),
+    ("2", "no set is being played: each starts with both lineups and the first serve"),
   )
-  begun = "{sets}, " + started(serving: "Owls")
+  begun = "sets 2 {later_sets}, " + started(serving: "Owls")
   stayed_on = begun + "libero Hawks 9 for 6, rally Hawks, rally Hawks"
   expect complaint(stayed_on, "libero Hawks out") == refused
   left_earlier = begun + "libero Hawks 9 for 5, rally Hawks, rally Hawks"
   expect complaint(left_earlier, "libero Hawks out") == refused
 
-  left_last = begun.replace("sets 2", "sets 1/1") + "libero Hawks 9 for 5, rally Hawks, "
+  left_last = "sets 1/1 {later_sets}, {started(serving: "Owls")}libero Hawks 9 for 5, rally Hawks, "
   expect complaint(left_last, "libero Hawks out") == "accepted"
   expect complaint(left_last, "libero Owls out") == refused
   expect complaint(left_last, "libero Hawks 9 for 6") == refused
