@@ -1,8 +1,13 @@
 # Volleyball rotation scorebook
 
-A library, and a small command, that replays a volleyball scorebook. It shows the score, each
-player's place on court, the next server, and who may legally come in for whom. It also prints the
-league's score sheet.
+This program is for the parent who keeps a volleyball team's scorebook. She writes down the league's
+rules, the lineups, and each rally, timeout and change of player. The program replays them, and shows
+the score, each player's place on court, the next server, and who may legally come in for whom. It
+follows the libero, a back-row specialist who swaps in freely, and it can print the league's score
+sheet. It's a small command, and a library for those who write their own scoring programs in Stet.
+
+## Running it
+In this folder, build the command, and give it a scorebook:
 
     stet build
     tmp/main examples/match.txt
@@ -153,12 +158,15 @@ for a player who played a rally in it.
 ## Limits
 - A penalty point is entered and shown as a rally. So if a libero is about to serve, it fixes her
   serving place although she never served.
-- 0 and 00 are one player, shown as 0. A roster with both is refused.
-- An injury can't be entered if the whole bench has played in other places, or for a libero.
-- `team Club 14 …` reads 14 as a shirt, so write `Club14`.
-- Other accents, and invisible characters, still count in names, even in Greek capitals. Besides case,
-  only the differences among I, i, İ and ı, and among ', ‘ and ’, are ignored.
-- A last line that's cut short is read as it stands.
+- The shirt numbers 0 and 00 are one player, shown as 0. A roster with both is refused.
+- An injury can't be entered if the hurt player is a libero, or if everyone on the bench has played in
+  another place in that set.
+- A team's name is one word. `team Club 14 …` reads 14 as a shirt number, so write `Club14`.
+- Accents and invisible characters count in a team's name, even in Greek capitals, so `ΟΛΥΜΠΙΑΚΟΣ`
+  doesn't match `Ολυμπιακός`. Besides case, only the differences among I, i, İ and ı, and among ', ‘
+  and ’, are ignored.
+- If a scorebook's last line is cut short, it's read as it stands, so `sub Hawks 7 for 12` could become
+  `sub Hawks 7 for 1`.
 
 ## The library
 Add it to another Stet project with `stet add DIR club/volleyball`, where DIR is this folder and
@@ -198,71 +206,52 @@ test "keeping a scorebook from code" {
 }
 ```
 
-## What's proved, and what's tested
-These are proved of the library, for every league and every series of entries:
-- Between sets, a lineup is accepted exactly when it has six different starters from the team's own
-  roster, and any liberos from the rest. A second one replaces the first. A first serve is accepted
-  exactly when both teams have handed one in for that set.
-- The set then starts at 0 to 0, with the side named serving, each team standing as its lineup says,
-  and no places, substitutions, injuries, timeouts or libero carried over.
-- Each team always has six different players from its roster on court.
-- A team rotates, one position clockwise, exactly when it wins back the serve. The player named as
-  its next server is the one who then stands at position 1.
-- A player keeps one place in the order for the whole set, and returns only to that place.
-- Under strict pairs, every substitution is of a starter and her one substitute, nobody is substituted
-  in twice or out twice, and a place that has had an injury has no more substitutions in that set.
-- A libero is never in the front row. She serves only if the league allows it, and from just one
-  place in the order in each set.
-- Every substitution and timeout is counted, and no team goes over the league's limits.
-- During a set, a timeout, a libero swap or a substitution, under open or strict pairs, is accepted
-  exactly when it's legal. `libero out` is accepted exactly when a libero is on court or has just
-  rotated off.
-- During a set, an injury is accepted exactly when the hurt player is on court, neither player is a
-  libero, and the replacement is on the bench, hasn't been hurt and has had no other place in the set.
-  She then stands where the hurt player stood, and nobody else moves.
-- Whenever a play is refused because the libero has to go out first, `libero out` makes it acceptable.
-  If a substitution or an injury that takes the waiting player out would still be refused, it gets
-  that reason instead. During a set, any entry that brings her in is told to use `libero out`.
-- An injury never changes how many substitutions a team has left, and a hurt player is never on court
-  again in that set.
-- The lists of allowed substitutions and libero swaps hold exactly those that would be accepted. An
-  entry that's refused changes nothing.
-- A rally gives its winner one point and the serve. A set ends exactly when its length, a lead of two
-  and its cap say so, and counts for the team that won its last rally.
-- A match ends after its last set, or as soon as it's decided unless the league plays all its sets.
-  The team with more sets wins, and it's drawn only if they're level.
-- Outside a set, `libero out` is accepted exactly when the last set's last rally rotated that team's
-  libero off, and it hasn't been entered since. It changes nothing else in the book, and it's the only
-  entry that's accepted after the match.
-- Once a set has ended, no entry changes its score, or the log that its part of the sheet is made from.
-- In the sheet's values, each of a team's points in a set is in its rows exactly once. Its accepted
-  substitutions and injuries are listed once each, in order, and as many timeouts as it took. A
-  refused entry leaves no trace.
-- A team's players' rallies add up to six times the rallies played, and the two teams' serves to the
-  rallies played. A player has one serve for each rally before which she was the next server.
+## What's proved, and what's only tested
+The three rules in SPEC.md are proved of the library, for every league and every series of entries:
+- Each team always has six different players on court, and rotates exactly when it wins back the serve.
+- A returning player enters only in her original place in the order.
+- A libero is never in the front row.
 
-The proofs leave these gaps:
-- **Crashes.** The rules above hold for every call that returns. That recording an entry, or working
-  out the report or the sheet, never stops at a `panic` is only tested.
-- **Reading.** It's proved that a line fails if the book refuses its entry, and that a line that fails
-  changes nothing. No `team` line gives the book a team of fewer than six. Once both teams are listed,
-  no line changes the league or the teams, or undoes a finished set. That each line is read as what it
-  says, which names match, and that an accepted line takes effect in the match, are only tested.
-- **The report.** It's proved that during a set, a team's allowed changes include `libero out` exactly
-  when that would be accepted. That the report shows the library's lists of allowed substitutions and
-  libero swaps is only tested, as is the rest of the printed page.
-- **The sheet.** Only the last two rules above are proved. The rest is only tested: who served first,
-  which row a point is in and which kind it is, the other marks, the players named in a row, the score
-  beside each change, the libero spells, each player's own sets and rallies, and the printed page.
-  That those stay the same once their set has ended is only tested too.
+These are proved too:
+- **Scoring.** Each set starts afresh from its lineups. A rally gives its winner one point and the
+  serve, and sets and the match end exactly when the league's rules say so.
+- **Changes.** A substitution, injury, libero swap or timeout is accepted exactly when it's legal, so no
+  team breaks the league's limits or its rule on pairs. The library's lists of allowed substitutions and
+  libero swaps hold exactly those that it would accept. A refused entry changes nothing.
+- **Liberos and injuries.** A libero serves only if the league allows it, and from one place in each
+  set. When the scorer is told that the libero has to go out first, doing so makes the entry acceptable.
+  An injury uses no substitution, and a hurt player is never on court again in that set.
+- **The sheet's values.** Each point, substitution, injury and timeout is counted exactly once. A team's
+  players' rallies add up to six times those played, and each serve counts for the player who was named
+  as next server. No entry changes a finished set's score, or the log that its sheet is made from.
 
-The gaps are tested by examples, and by random matches against a separate, plain model. The matches
-have random rosters and up to three liberos a team, and try every kind of entry, legal or not, before,
-during and after each set. The whole report and the whole sheet are compared with the model's after
-every line, and so is what the command prints at a random point. They also check the words of the
-refusals about a waiting player. Other refusals' reasons are tested by examples, as are the exit codes.
+These are only tested, by examples and by random matches against a separate, plain model:
+- **Reading.** Each line is read as what it says, names the right team, and takes effect in the match.
+- **Printing.** The report, the sheet, the messages and the exit codes are right, and a finished set's
+  part of the sheet stays the same.
+- **The rest of the sheet.** This includes who served first, each row's players and marks, the score
+  beside each change, the libero spells, and each player's own sets and rallies.
+- **Crashes.** The proofs cover every call that returns. Only the tests show that none stops at a `panic`.
 
-The claims speak of a court through `Court.player_at`, and of a side through `Both.of`, so read those
-as part of them. A caller who builds a `Game` without a `Scorebook` has to give it unplayed courts,
-which is checked at run time. One who changes a `Court` without a `Game` has to tell it the league,
-who served and who won, and nothing checks those.
+The proofs rely on `Court.player_at` to say who stands where, and on `Both.of` to pick a side. A caller
+who builds a `Game` without a `Scorebook` has to give it unplayed courts, which is checked at run time.
+One who changes a `Court` without a `Game` has to tell it the league, who served and who won, and nothing
+checks those.
+
+## Changing the program
+A change has to pass `stet prove --thorough`, and then `stet test --thorough --scripts`. The code is in
+src/, and a rule's tests are in the .tests file beside its code.
+
+| Files | What they hold |
+|-|-|
+| scorebook, game, league | The match, one set, and the league's settings |
+| court | One team's lineup and rotation. Its parts are the next two rows |
+| substitution, injury, takeover | The two ways that a place changes hands, and what they share |
+| libero | Libero swaps. Its tests also cover the waiting player, and `libero out` after a set |
+| refusal | Why an entry is turned down, and in what words |
+| notation, line, team_name | Reading entries, splitting a line into words, and matching names |
+| sheet, set_sheet, playing_time | The score sheet as values |
+| report, sheet_page, page | The two printed pages, and what they share |
+| main | The command. test/run.sh tries the built one, on very long scorebooks too |
+| model.tests, random_match.tests | The plain model, and the random matches that are compared with it |
+| helpers.tests | The scorebooks and helpers that tests share. Whole pages to compare are in test/pages/ |
