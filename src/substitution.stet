@@ -88,7 +88,6 @@ fn Court.strict_pair_refusal(self, swap: Swap, place: Place) -> Refusal? {
     @substitutions.has(Swap { incoming: @holders[place], outgoing: starter })
   } by {
     prove @has_come_in(@holders[place])
-    prove not @lineup.starters.has(@holders[place])
   }
 
   if swap.outgoing == starter or swap.incoming == starter { return none }
