@@ -231,7 +231,7 @@ These are only tested, by examples and by random matches against a separate, pla
   part of the sheet stays the same.
 - **The rest of the sheet.** This includes who served first, each row's players and marks, the score
   beside each change, the libero spells, and each player's own sets and rallies.
-- **Crashes.** The proofs cover every call that returns. Only the tests show that none stops at a `panic`.
+- **Crashes.** The proofs cover every call that returns. That no call stops at a `panic` is only tested.
 
 The proofs rely on `Court.player_at` to say who stands where, and on `Both.of` to pick a side. A caller
 who builds a `Game` without a `Scorebook` has to give it unplayed courts, which is checked at run time.
