@@ -222,7 +222,9 @@ pub fn Game.record(edit self, play: Play) fails Refusal {
   claim if fails { identical(self, old self) }
   claim if (old self).winner() is not none { fails }
   claim if (old self).winner() is none and play is :rally(_) { succeeds }
-  claim if succeeds { follows(old self, self, play) }
+
+  // The proof is much quicker with one kind of play at a time.
+  claim if succeeds { follows(old self, self, play) } by { cases play }
 
   // After a rally, the server is the one whom `next_server` named.
   claim if succeeds and play is :rally(winner) {
